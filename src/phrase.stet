@@ -1,0 +1,100 @@
+// What is said between two cuts, and when two such things are the same phrase.
+
+pub type Seconds = Decimal(3)
+
+// Some text with no space in it, or in a Phrase several words. The outermost tone is first.
+pub data Run { text: Text, tones: List<Text> = [] }
+
+// Two texts with nothing between them are parts of one word, as in `{name}'s`.
+pub type Piece = text(Run) | space | pause(Seconds)
+
+// What a narrator records in one go. It has one form however the script pieced it together, so two
+// phrases are equal just when their words, tones and inner pauses match.
+pub type Phrase { pub readonly pieces: List<Piece> }
+
+// All that lies between two cuts. The pauses at its ends are played as silence and not recorded.
+pub data Stretch { before: List<Seconds>, phrase: Phrase?, after: List<Seconds> }
+
+// These have a meaning in a script, unless they follow a backslash.
+pub const marks = ascii_set(`[]{}<>|#\`)
+
+pub fn Stretch.of(pieces: [Piece]) -> Stretch {
+  first = pieces.find_where(piece => piece is :text(_))
+  last = pieces.find_last_where(piece => piece is :text(_))
+  (some(start), some(end)) = (first, last)
+    else return Stretch { before: pauses_in(pieces), phrase: none, after: [] }
+
+  Stretch {
+    before: pauses_in(pieces[..start]),
+    phrase: Phrase { pieces: join_runs(pieces[start..end + 1]) },
+    after: pauses_in(pieces[end + 1..]),
+  }
+}
+
+fn pauses_in(pieces: [Piece]) -> List<Seconds> {
+  pieces.filter_map(piece => if piece is :pause(length) { length } else { none })
+}
+
+// Joins neighbors that have the same tones, and keeps a space only where it parts two runs.
+fn join_runs(pieces: [Piece]) -> List<Piece> {
+  var joined = List<Piece>(), is_after_space = false
+  for piece in pieces {
+    match piece {
+      :space => {}
+      :pause(_) => joined.push(piece)
+      :text(run) => add_run(edit joined, run, is_after_space)
+    }
+
+    is_after_space = piece is :space
+  }
+
+  joined
+}
+
+fn add_run(edit joined: List<Piece>, run: Run, is_after_space: Bool) {
+  if edit joined.last() is some(:text(previous)) {
+    if previous.tones == run.tones {
+      if is_after_space { previous.text.push(' ') }
+      return previous.text.add(run.text)
+    }
+
+    if is_after_space { joined.push(:space) }
+  }
+
+  joined.push(:text(run))
+}
+
+// The words alone, with no tones or pauses.
+pub fn Phrase.plain(self) -> Text {
+  @pieces.map(piece => if piece is :text(run) { copy run.text } else { " " }).join("")
+}
+
+// The phrase as a script would spell it.
+pub fn Phrase.written(self) -> Text {
+  var out = "", gap = "", open = List<Text>()
+  for piece in @pieces {
+    match piece {
+      :space => gap = " "
+      :pause(length) => gap = "{gap.trim_end()} [pause {written_seconds(length)}] "
+      :text(run) => {
+        while not run.tones.starts_with(open) and open.pop() is some(tone) { out.add("</{tone}>") }
+        out.add(replace(edit gap, ""))
+        for tone in run.tones[open.size..] { out.add("<{tone}>") }
+        open = run.tones
+        add_escaped(edit out, run.text)
+      }
+    }
+  }
+
+  for tone in reverse open { out.add("</{tone}>") }
+  out
+}
+
+fn add_escaped(edit out: Text, text: Str) {
+  for char in text.chars {
+    if u8.of(Int(char)) is some(byte) and marks.has(byte) { out.push('\\') }
+    out.push_char(char)
+  }
+}
+
+pub fn written_seconds(length: Seconds) -> Text { "{length.text().without_trailing_zeros()}s" }
