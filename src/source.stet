@@ -1,0 +1,72 @@
+// The small things that every part of a script is made of: lines, comments and names.
+
+import scan { Scanner }
+import unicode
+
+const blanks = ascii_set(" \t")
+
+// Returns the text without comments, and with the same line numbers. Letters are put in one form,
+// so that an accent doesn't make a new phrase by the way that it was typed.
+pub fn clean(text: Str) -> Text {
+  lines = text.trim_prefix("\u{feff}").lines().map(line => {
+    if line.trim_start().starts_with("#") { "" } else { line.trim_end() }
+  })
+
+  unicode.nfc(lines.join("\n"))
+}
+
+pub fn skip_blanks(edit input: Scanner) { input.skip_while(blanks) }
+
+// Consumes `mark` if it comes next on this line.
+pub fn eat_mark(edit input: Scanner, mark: Str) -> Bool {
+  skip_blanks(edit input)
+  input.eat(mark)
+}
+
+pub fn expect_mark(edit input: Scanner, mark: Str) {
+  if not eat_mark(edit input, mark) { fail input.error("expected \"{mark}\"") }
+}
+
+pub fn expect_line_end(edit input: Scanner) {
+  if not eat_mark(edit input, "\n") and not input.is_at_end() {
+    fail input.error("expected the end of the line")
+  }
+}
+
+fn is_name_char(char: Char) -> Bool {
+  char is '_' | '-'
+    or char.is_digit()
+    or unicode.is_letter(char)
+    or unicode.category(char).label.starts_with("M")  // These are accents and vowel signs.
+}
+
+// Consumes `keyword` if it comes next on this line as a whole name.
+pub fn eat_keyword(edit input: Scanner, keyword: Str) -> Bool {
+  skip_blanks(edit input)
+  var ahead = input
+  if ahead.eat_chars_while(is_name_char) != keyword { return false }
+  input = ahead
+  true
+}
+
+// A name, and where it starts, so that a message can point at it.
+pub data Name { text: Text, at: Size }
+
+// `what` says what was expected, as in "a choice".
+pub fn read_name(edit input: Scanner, what: Str) -> Name {
+  skip_blanks(edit input)
+  at = input.offset()
+  text: Text = input.eat_chars_while(is_name_char)
+  if text.is_empty() or ["and", "or", "not", "is", "else"].has(text) {
+    fail input.error_at(at, "expected {what}")
+  }
+
+  Name { text, at }
+}
+
+// Reads one name or more, with `separator` between them.
+pub fn read_names(edit input: Scanner, what: Str, separator: Str) -> List<Name> {
+  var names: List<Name> = [read_name(edit input, what)]
+  while eat_mark(edit input, separator) { names.push(read_name(edit input, what)) }
+  names
+}
