@@ -16,7 +16,9 @@ pub type Phrase { pub readonly pieces: List<Piece> }
 pub data Stretch { before: List<Seconds>, phrase: Phrase?, after: List<Seconds> }
 
 // These have a meaning in a script, unless they follow a backslash.
-pub const marks = ascii_set(`[]{}<>|#\`)
+const marks = ascii_set(`[]{}<>|#\`)
+
+pub fn is_mark(char: Char) -> Bool { u8.of(Int(char)) is some(byte) and marks.has(byte) }
 
 pub fn Stretch.of(pieces: [Piece]) -> Stretch {
   first = pieces.find_where(piece => piece is :text(_))
@@ -92,7 +94,7 @@ pub fn Phrase.written(self) -> Text {
 
 fn add_escaped(edit out: Text, text: Str) {
   for char in text.chars {
-    if u8.of(Int(char)) is some(byte) and marks.has(byte) { out.push('\\') }
+    if is_mark(char) { out.push('\\') }
     out.push_char(char)
   }
 }
