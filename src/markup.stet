@@ -13,7 +13,11 @@ pub type Content = say(List<Piece>) | cut
 pub data Passage { when: Condition, content: Content, at: Size }
 
 // The names that the text may use. If `tones` is none, any tone is allowed.
-pub data Scope { choices: List<Choice> = [], tones: List<Text>? = some([]) }
+pub data Scope {
+  choices: List<Choice> = [],
+  tones: List<Text>? = some([]),
+  words: Map<Text, List<Passage>> = Map(),  // What each name in braces stands for.
+}
 
 pub type Extent = rest_of_line | rest_of_file
 
@@ -66,6 +70,8 @@ fn read_block(edit input: Scanner, scope: Scope, extent: Extent) -> List<Passage
       passages.append(read_branches(edit input, scope, extent, at))
     } else if input.eat("<") {
       passages.append(read_toned(edit input, scope, extent, at))
+    } else if input.eat("\{") {
+      passages.append(read_substitution(edit input, scope, at))
     } else {
       add_piece(edit passages, read_piece(edit input), at)
     }
@@ -174,4 +180,13 @@ fn read_toned(edit input: Scanner, scope: Scope, extent: Extent, at: Size) -> Li
   }
 
   passages
+}
+
+// Reads from after an opening brace through the closing one.
+fn read_substitution(edit input: Scanner, scope: Scope, at: Size) -> List<Passage> {
+  name = source.read_name(edit input, "a word or a choice")
+  passages = scope.words.get(name.text)
+    else fail input.error_at(name.at, "there is no word or choice called \"{name.text}\"")
+  source.expect_mark(edit input, "}")
+  passages.map(passage => Passage { ..passage, at })
 }

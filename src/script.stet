@@ -3,6 +3,7 @@
 import scan { Scanner }
 import ./conditions { Choice, Condition }
 import ./markup { Passage, Scope }
+import ./phrase { Run }
 import ./source { Name }
 
 pub data Script {
@@ -28,8 +29,10 @@ pub fn parse(file: Str) -> Script {
       scope.tones = tones
     } else if source.eat_keyword(edit input, "never") {
       impossible.push(conditions.read(edit input, scope.choices))
+    } else if source.eat_keyword(edit input, "word") {
+      read_word(edit input, edit scope)
     } else {
-      fail input.error(`expected "choice", "tones", "never" or "script"`)
+      fail input.error(`expected "choice", "tones", "never", "word" or "script"`)
     }
 
     source.expect_line_end(edit input)
@@ -40,17 +43,76 @@ pub fn parse(file: Str) -> Script {
   Script { choices: scope.choices, impossible, passages, text }
 }
 
-// Reads `goal: sleep, focus`.
+// Reads `goal: sleep, focus`. From then on, `{goal}` says the name of the listener's option.
 fn read_choice(edit input: Scanner, edit scope: Scope) {
   name = read_new_name(edit input, scope)
   source.expect_mark(edit input, ":")
   options = read_distinct_names(edit input, "an option")
+  var spoken = List<Passage>()
+  for option, text in options {
+    when = Condition.chose(scope.choices.size, [option])
+    spoken.push(Passage { when, content: :say([:text(Run { text })]), at: input.offset() })
+  }
+
+  scope.words[name] = spoken
   scope.choices.push(Choice { name, options })
+}
+
+// Reads `aim by goal`, and the indented rows below it, which have to cover each option once.
+fn read_word(edit input: Scanner, edit scope: Scope) {
+  at = input.offset()
+  name = read_new_name(edit input, scope)
+  if not source.eat_keyword(edit input, "by") { fail input.error(`expected "by"`) }
+  choice = conditions.read_choice(edit input, scope.choices)
+  var is_covered = List.filled(scope.choices[choice].options.size, false)
+  var spoken = List<Passage>()
+  while eat_row_start(edit input) {
+    options = read_row_options(edit input, scope.choices[choice], edit is_covered)
+    source.expect_mark(edit input, ":")
+    source.skip_blanks(edit input)
+    row = markup.read(edit input, scope, :rest_of_line)
+    spoken.append(markup.only_if(row, :chose(choice, options)))
+  }
+
+  if is_covered.find(false) is some(missing) {
+    source.expect_line_end(edit input)
+    fail input.error_at(at, "{name} has no row for {scope.choices[choice].options[missing]}")
+  }
+
+  scope.words[name] = spoken
+}
+
+// Moves to the next line that isn't empty, if that one is indented.
+fn eat_row_start(edit input: Scanner) -> Bool {
+  var ahead = input
+  if ahead.eat_while("\n").is_empty() or ahead.peek() is not some(' ' | '\t') { return false }
+  input = ahead
+  true
+}
+
+// Reads `sleep/calm`, or `else` for all the options that have no row yet.
+fn read_row_options(edit input: Scanner, choice: Choice, edit is_covered: List<Bool>) -> List<Int> {
+  var options = List<Int>()
+  if source.eat_keyword(edit input, "else") {
+    for option, edit covered in is_covered {
+      if not replace(edit covered, true) { options.push(option) }
+    }
+
+    return options
+  }
+
+  for name in source.read_names(edit input, "an option", "/") {
+    option = conditions.find_option(input, choice, name)
+    if replace(edit is_covered[option], true) { fail repeated(input, name) }
+    options.push(option)
+  }
+
+  options
 }
 
 fn read_new_name(edit input: Scanner, scope: Scope) -> Text {
   name = source.read_name(edit input, "a name")
-  if scope.choices.any(choice => choice.name == name.text) { fail repeated(input, name) }
+  if scope.words.has(name.text) { fail repeated(input, name) }
   name.text
 }
 

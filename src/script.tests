@@ -1,4 +1,5 @@
 import scan
+import ./phrase { Stretch }
 
 const header = "choice goal: sleep, focus, calm\ntones: soft\n"
 
@@ -11,15 +12,45 @@ test "declarations come before the spoken text" {
 
 expect parse("script").passages.is_empty()
 
+// What is said for each goal, by a script with no cuts.
+fn told(text: Str) -> List<Text> {
+  passages = parse("{header}{text}").passages
+  [0, 1, 2].map(goal => {
+    pieces = passages.flat_map(passage => {
+      if passage.when.holds([goal]) and passage.content is :say(said) { copy said } else { [] }
+    })
+
+    Stretch.of(pieces).phrase.map(said => said.written()) else ""
+  })
+}
+
+expect told("script\nFor \{goal}.") == ["For sleep.", "For focus.", "For calm."]
+
+test "a word's rows can be empty, and can hold marks and earlier words" {
+  words = "word aim by goal\n  sleep:\n\n  # note\n  else: <soft>\{goal}</soft> now\n"
+  expect told("{words}script\nFind \{aim}")
+    == ["Find", "Find <soft>focus</soft> now", "Find <soft>calm</soft> now"]
+}
+
+test "a substitution joins the text that it touches, and takes on its tone" {
+  expect told("word s by goal\n sleep/calm: s\n focus:\nscript\n<soft>breath\{s},</soft>")
+    == ["<soft>breaths,</soft>", "<soft>breath,</soft>", "<soft>breaths,</soft>"]
+}
+
 test "a mistake is named and placed" {
   (text, line, message) = each(
-    ("Hello", 3, `expected "choice", "tones", "never" or "script"`),
+    ("Hello", 3, `expected "choice", "tones", "never", "word" or "script"`),
     ("script Hello", 3, "expected the end of the line"),
     ("choice goal: a", 3, `"goal" is given twice`),
     ("choice time: am, pm, am", 3, `"am" is given twice`),
     ("choice time:", 3, "expected an option"),
     ("choice time: am pm", 3, "expected the end of the line"),
     ("never time is am", 3, `there is no choice called "time"`),
+    ("word aim by goal\n  sleep/calm: rest\nscript", 3, "aim has no row for focus"),
+    ("word aim by goal\n  else: rest\n  calm: be", 5, `"calm" is given twice`),
+    ("word goal by goal", 3, `"goal" is given twice`),
+    ("word aim by goal\n  else: \{aim}", 4, `there is no word or choice called "aim"`),
+    ("word aim by goal\n  else: <soft>a\n  b</soft>", 4, "this tone has no </soft>"),
     ("script\n# note\n\n<loud>Hi</loud>", 6, `there is no tone called "loud"`),
   )
 
