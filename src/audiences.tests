@@ -1,0 +1,38 @@
+import random
+import ./samples
+
+fn Diagram.has_listener(edit self, audience: Audience, listener: [Int]) -> Bool {
+  alone = @meeting(:all_of(List.filled_by(3, choice => :chose(choice, [listener[choice]]))))
+  @both(audience, alone) is not :nobody
+}
+
+test "an audience has just those who meet its condition" (seed: u64) {
+  var rng = random.new(seed), diagram = Diagram.new()
+  condition = samples.condition(edit rng, 4)
+  audience = diagram.meeting(condition)
+  for listener in samples.listeners() {
+    expect diagram.has_listener(audience, listener) == condition.holds(listener)
+  }
+}
+
+test "audiences are equal just when they have the same listeners" (seed: u64) {
+  var rng = random.new(seed), diagram = Diagram.new()
+  var by_listeners = Map<List<Bool>, Audience>()
+  for _ in 0..30 {
+    condition = Condition.all_of([samples.anyone(), samples.condition(edit rng, 3)])
+    audience = diagram.meeting(condition)
+    members = samples.listeners().map(listener => condition.holds(listener))
+    expect by_listeners.get_or_insert(members, audience) == audience
+    expect diagram.example(audience, samples.choices)
+      == samples.listeners().first_where(listener => condition.holds(listener))
+  }
+
+  expect Set.of(by_listeners.values()).size == by_listeners.size
+}
+
+test "many choices don't need many forks" {
+  var diagram = Diagram.new()
+  pairs = List.filled_by(50, n => Condition.any_of([:chose(2 * n, [0]), :chose(2 * n + 1, [0])]))
+  expect diagram.meeting(:all_of(pairs)) is :fork(_)
+  expect diagram.forks.size < 1_000
+}
