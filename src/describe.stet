@@ -1,0 +1,103 @@
+// Finds a short condition for an audience. It may say anything about impossible listeners.
+
+import ./audiences { Audience, Diagram }
+import ./conditions { Choice, Condition }
+
+// The listener chose one of `options`.
+data Test { choice: Int, options: List<Int> }
+
+// Groups of tests, each of which lets through some of `wanted` and none of `unwanted`. `left` is
+// those of `wanted` whom no group has let through yet.
+type Cover { wanted: Audience, unwanted: Audience, left: Audience, groups: List<List<Test>> = [] }
+
+pub fn condition_for(
+  edit diagram: Diagram,
+  audience: Audience,
+  possible: Audience,
+  choices: [Choice],
+) -> Condition {
+  inside = diagram.both(audience, possible)
+  outside = diagram.without(possible, audience)
+
+  // Listing who is in can take exponentially more groups than listing who is out, as it does for
+  // the last of many `else if` branches, and so can the reverse. So the two take turns.
+  var included = Cover { wanted: inside, unwanted: outside, left: inside }
+  var excluded = Cover { wanted: outside, unwanted: inside, left: outside }
+  while included.grow(edit diagram, choices) {
+    if not excluded.grow(edit diagram, choices) {
+      return Condition.all(excluded.groups.map(group => {
+        Condition.any(group.map(test => test.opposite(choices).condition(choices)))
+      }))
+    }
+  }
+
+  Condition.any(included.groups.map(group => {
+    Condition.all(group.map(test => test.condition(choices)))
+  }))
+}
+
+// Adds a group if one is needed, and returns whether more are needed after that.
+fn Cover.grow(edit self, edit diagram: Diagram, choices: [Choice]) -> Bool {
+  listener = diagram.example(@left, choices) else return false
+  var group = @needed_tests(edit diagram, listener)
+  for at in 0..group.size { @widen(edit diagram, edit group, at, choices) }
+
+  @left = diagram.without(@left, passing(edit diagram, group))
+  @groups.push(group)
+  @left is not :nobody
+}
+
+// Starts with a test for each of the listener's options, and drops those that keep nobody unwanted
+// out.
+fn Cover.needed_tests(self, edit diagram: Diagram, listener: [Int]) -> List<Test> {
+  // Item n has those who agree with the listener on each choice from n on.
+  var agreeing_from = List.filled(listener.size + 1, Audience.everybody)
+  for choice, option in reverse listener {
+    agreeing = diagram.choosing(choice, [option])
+    agreeing_from[choice] = diagram.both(agreeing, agreeing_from[choice + 1])
+  }
+
+  var tests = List<Test>(), not_kept_out = @unwanted
+  for choice, option in listener {
+    if diagram.both(not_kept_out, agreeing_from[choice + 1]) is :nobody { continue }
+    tests.push(Test { choice, options: [option] })
+    not_kept_out = diagram.both(not_kept_out, diagram.choosing(choice, [option]))
+  }
+
+  tests
+}
+
+// Has one of the group's tests accept each option that lets in more of the wanted, and only them.
+fn Cover.widen(self, edit diagram: Diagram, edit group: List<Test>, at: Int, choices: [Choice]) {
+  others = diagram.both(passing(edit diagram, group[..at]), passing(edit diagram, group[at + 1..]))
+  edit test = group[at]
+  missed = diagram.without(@wanted, diagram.choosing(test.choice, test.options))
+  gains = diagram.both(missed, others)
+  if gains is :nobody { return }
+
+  risks = diagram.both(@unwanted, others)
+  for option, _ in choices[test.choice].options {
+    chose = diagram.choosing(test.choice, [option])
+    if diagram.both(gains, chose) is not :nobody and diagram.both(risks, chose) is :nobody {
+      test.options.push(option)
+    }
+  }
+
+  test.options.sort()
+}
+
+fn passing(edit diagram: Diagram, tests: [Test]) -> Audience {
+  diagram.meeting(:all_of(tests.map(test => :chose(test.choice, test.options))))
+}
+
+fn Test.opposite(self, choices: [Choice]) -> Test {
+  accepted = Set.of(@options)
+  all = List.filled_by(choices[@choice].options.size, option => option)
+  Test { choice: @choice, options: all.filter(option => not accepted.has(option)) }
+}
+
+// Names the options that are refused, if they're fewer.
+fn Test.condition(self, choices: [Choice]) -> Condition {
+  if 2 * @options.size <= choices[@choice].options.size { return :chose(@choice, @options) }
+  :opposite(:chose(@choice, @opposite(choices).options))
+}
