@@ -13,6 +13,15 @@ pub data Script {
   text: Text,  // The passages' offsets refer to this.
 }
 
+// Holds for those who have a real option for each choice, in a combination that isn't ruled out.
+pub fn Script.possible(self) -> Condition {
+  answered = List.filled_by(@choices.size, choice => {
+    Condition.chose(choice, List.filled_by(@choices[choice].options.size, option => option))
+  })
+
+  :all_of([:all_of(answered), :opposite(:any_of(@impossible))])
+}
+
 pub fn parse(file: Str) -> Script {
   text = source.clean(file)
   var input = scan.new(text)

@@ -1,0 +1,65 @@
+const header = """
+  choice goal: sleep, focus
+  choice time: morning, evening
+  tones: soft
+  """
+
+fn steps_of(text: Str, rules: Str = "") -> List<Text> {
+  parsed = script.parse("{header}\n{rules}\nscript\n{text}")
+  expand(parsed).map(step => {
+    cue = match step.cue {
+      :say(said) => said.written()
+      :pause(length) => phrase.written_seconds(length)
+    }
+
+    if step.when == Condition.always() {
+      cue
+    } else {
+      "{cue} if {step.when.written(parsed.choices)}"
+    }
+  })
+}
+
+expect steps_of("").is_empty()
+expect steps_of("| a | | b |") == ["a", "b"]
+
+test "variations multiply between cuts, and not across them" {
+  expect steps_of(`{time} | {goal}`) == [
+    "morning if time is morning",
+    "evening if time is evening",
+    "sleep if goal is sleep",
+    "focus if goal is focus",
+  ]
+
+  expect steps_of(`{time} {goal}`).size == 4
+}
+
+test "impossible combinations are dropped" {
+  expect steps_of(`{time} {goal}`, "never goal is sleep and time is morning") == [
+    "morning focus if time is morning",
+    "evening sleep if goal is sleep",
+    "evening focus if goal is focus and time is evening",
+  ]
+
+  expect steps_of("a [if goal is sleep][if goal is focus] b [end][end]") == ["a"]
+  expect steps_of("a", "never goal is sleep\nnever goal is focus") fails NoListeners {}
+}
+
+test "a cut in a branch is only for that branch's listeners" {
+  expect steps_of("a [if goal is sleep] b | [end] c")
+    == ["a b if goal is sleep", "c if goal is sleep", "a c if goal is focus"]
+}
+
+test "a pause is played as silence only at the ends of a phrase" {
+  expect steps_of(`[pause 1s] a [pause 2s] {goal} [pause 3s] | [pause 4s]`) == [
+    "1s",
+    "a [pause 2s] sleep if goal is sleep",
+    "a [pause 2s] focus if goal is focus",
+    "3s",
+    "4s",
+  ]
+}
+
+test "branches that say the same thing make one step" {
+  expect steps_of(`[if time is morning]Good {time}.[else]Good morning.[end]`) == ["Good morning."]
+}
