@@ -1,3 +1,5 @@
+import ./model { Sample, Sound }
+
 const header = """
   choice goal: sleep, focus
   choice time: morning, evening
@@ -62,4 +64,25 @@ test "a pause is played as silence only at the ends of a phrase" {
 
 test "branches that say the same thing make one step" {
   expect steps_of(`[if time is morning]Good {time}.[else]Good morning.[end]`) == ["Good morning."]
+}
+
+test "each listener hears what the model says, joined at the same places" (seed: u64) {
+  sample = Sample.new(seed)
+  steps = expand(script.parse(sample.source())) catch NoListeners(_) {
+    expect sample.listeners().is_empty()
+    return
+  }
+
+  for listener in sample.listeners() {
+    heard = steps.filter(step => step.when.holds(listener)).map(step => match step.cue {
+      :say(said) => model.sounds_of(said)
+      :pause(length) => List.filled(1, Sound.pause(length))
+    })
+
+    expect heard == sample.playback(listener)
+  }
+
+  for step in steps {
+    expect sample.listeners().any(listener => step.when.holds(listener))
+  }
 }
