@@ -1,0 +1,62 @@
+// Gives each phrase a recording, which is shared with just the phrases that equal it.
+
+import codec
+import sha256
+import unicode
+import ./phrase { Phrase }
+
+// Phrases, by the names of their recordings.
+pub type Recordings = Map<Text, Phrase>
+
+pub type RecordingList {
+  pub readonly existing: Recordings,
+  pub readonly needed: Recordings,  // both new and reused ones, in order of their first use
+  names: Map<Phrase, Text>,         // for each phrase that exists or is needed
+}
+
+pub fn RecordingList.new(take existing: Recordings) -> RecordingList {
+  var names = Map<Phrase, Text>()
+  for name, said in existing {
+    if not names.has(said) { names[said] = name }
+  }
+
+  RecordingList { existing, needed: Map(), names }
+}
+
+// Notes that the phrase is needed, and returns the name of its recording.
+pub fn RecordingList.add(edit self, said: Phrase) -> Text {
+  name: Text = @names.get(said) else @unused_name(said)
+  @names[said] = name
+  @needed[name] = said
+  name
+}
+
+pub fn RecordingList.to_record(self) -> Recordings {
+  @needed.filter((name, _) => not @existing.has(name))
+}
+
+fn RecordingList.unused_name(self, said: Phrase) -> Text {
+  usual = usual_name(said)
+  var name = usual, count = 1
+  while @existing.has(name) or @needed.has(name) {
+    count += 1
+    name = "{usual}-{count}"
+  }
+
+  name
+}
+
+// A name comes from its phrase and not from a counter. So if the script is edited while the
+// narrator works from an older list, no finished file gets played in place of other words.
+fn usual_name(said: Phrase) -> Text {
+  digest = codec.hex(sha256.sha256(said.written())).first_bytes(8)
+  var letters = ""
+  for byte in unicode.nfd(said.plain()).bytes {
+    if byte.is_letter() or byte.is_digit() or byte == ' ' {
+      letters.push_char(Char(byte.lower_ascii()))
+    }
+  }
+
+  hint = letters.words().list().first_items(3).join("-").first_bytes(32)
+  if hint.is_empty() { digest } else { "{hint}-{digest}" }
+}

@@ -1,0 +1,31 @@
+import ./phrase { Run, Stretch }
+
+fn saying(text: Str, tones: [Text] = []) -> Phrase {
+  Stretch.of([:text(Run { text, tones: copy tones })]).phrase else panic("it has words")
+}
+
+test "phrases share a recording only if their words and tones match" {
+  var list = RecordingList.new(Map())
+  names = [saying("Rest."), saying("Rest.", ["soft"]), saying("Rest?"), saying("Rest.")].map(
+    said => list.add(said)
+  )
+  expect names[0] == names[3] and Set.of(names).size == 3
+  expect list.needed.keys() == names[..3] and list.to_record() == list.needed
+}
+
+test "the first existing recording that matches is reused" {
+  var list = RecordingList.new(Map.of_pairs([("a", saying("Rest.")), ("b", saying("Rest."))]))
+  expect list.add(saying("Rest.")) == "a"
+  soft = list.add(saying("Rest.", ["soft"]))
+  expect list.to_record().keys() == [soft]
+}
+
+// Studios have files with these names, so they mustn't change from one release to the next.
+expect usual_name(saying("Let's begin, André, now.")) == "lets-begin-andre-982565dd"
+expect usual_name(saying("ようこそ")) == "d42d1972"
+
+test "a name that an existing recording has for other words isn't taken" {
+  usual = usual_name(saying("Rest."))
+  var list = RecordingList.new(Map.of_pairs([(usual, saying("Wake up!"))]))
+  expect list.add(saying("Rest.")) == "{usual}-2"
+}
