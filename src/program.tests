@@ -1,0 +1,37 @@
+import ./model { Sample, Sound }
+
+// Compiles the sample where another one has been recorded. They often have phrases in common.
+fn compile_after(sample: Sample, earlier: Sample) -> Program {
+  existing = compile(script.parse(earlier.source()), Map()).recordings.needed
+  compile(script.parse(sample.source()), existing)
+}
+
+test "the playback is the model's, and no recording is wasted" (seed: u64, earlier_seed: u64) {
+  sample = Sample.new(seed)
+  earlier = Sample.new(earlier_seed)
+  if sample.listeners().is_empty() or earlier.listeners().is_empty() {
+    expect compile_after(sample, earlier) fails expand.NoListeners {}
+    return
+  }
+
+  program = compile_after(sample, earlier)
+  list = program.recordings
+  for listener in sample.listeners() {
+    heard = program.actions_for(listener).map(action => match action {
+      :play(name) => model.sounds_of(list.existing.get(name) else list.needed[name])
+      :pause(length) => List.filled(1, Sound.pause(length))
+    })
+
+    expect heard == sample.playback(listener)
+  }
+
+  new = list.to_record().values().map(said => model.sounds_of(said))
+  expect Set.of(new).size == new.size
+  expect Set.of(new) == phrases_heard(sample).difference(phrases_heard(earlier))
+  expect list.needed.size == phrases_heard(sample).size
+}
+
+fn phrases_heard(sample: Sample) -> Set<List<Sound>> {
+  played = sample.listeners().flat_map(listener => sample.playback(listener))
+  Set.of(played.filter(sounds => sounds[0] is :word(_)))
+}
