@@ -143,7 +143,7 @@ fn read_branches(edit input: Scanner, scope: Scope, extent: Extent, at: Size) ->
     condition = conditions.read(edit input, scope.choices)
     source.expect_mark(edit input, "]")
     branch = read_block(edit input, scope, extent)
-    passages.append(only_if(branch, Condition.all(none_before + [condition])))
+    passages.append(only_if(branch, Condition.all(copy none_before + [condition])))
     none_before.push(:opposite(condition))
     if not eat_command(edit input, "else") { break }
     if source.eat_keyword(edit input, "if") { continue }

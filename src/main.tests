@@ -1,0 +1,66 @@
+// These tests run the real main on a simulated machine.
+import server/scenarios { CommandResult, run_command, write_file }
+
+const small = """
+  choice goal: sleep, focus
+  choice time: morning, evening
+  never goal is sleep and time is morning
+  tones: soft
+  script
+  Hello. [pause 1s] | [if goal is sleep] <soft>Hello.</soft> [else] Hello. [end]
+  """
+
+fn with_tool(scene: fn()) {
+  files: [(Str, [u8])] = [("small", small)]
+  scenarios.run(main, autostart: false, files: files, scene)
+}
+
+fn printing(lines: Str) -> CommandResult { CommandResult { stdout: "{lines}\n" } }
+
+fn failing(exit_code: u8, message: Str) -> CommandResult {
+  CommandResult { exit_code, stderr: "{message}\n" }
+}
+
+test "compile prints the recording list and the playback program" with scenarios {
+  with_tool(() => {
+    expect run_command("compile small") == printing("""
+      RECORDING LIST: 2 to record, 0 to reuse
+      record  hello-2d8bd7d9  Hello.
+      record  hello-7178d0f2  <soft>Hello.</soft>
+
+      PLAYBACK PROGRAM
+      choice goal: sleep, focus
+      choice time: morning, evening
+      never goal is sleep and time is morning
+      play   hello-2d8bd7d9
+      pause  1s
+      play   hello-7178d0f2  if goal is sleep
+      play   hello-2d8bd7d9  if goal is focus
+      """)
+  })
+}
+
+test "a mistake in a script exits with 1, and says where it is" with scenarios {
+  with_tool(() => {
+    write_file("typo", "script\nHello \{nmae}")
+    expect run_command("compile typo")
+      == failing(1, `typo:2:8: there is no word or choice called "nmae"`)
+
+    write_file("nobody", "choice a: b\nnever a is b\nscript")
+    expect run_command("compile nobody")
+      == failing(1, `nobody: the "never" lines rule out every listener`)
+
+    write_file("deep", "choice a: b\nscript\n" + "[if a is b]".repeat(1_000))
+    expect run_command("compile deep")
+      == failing(1, "deep: marks or parentheses are nested too deeply")
+  })
+}
+
+test "a file that can't be read, or a wrong command line, exits with 2" with scenarios {
+  with_tool(() => {
+    expect run_command("compile none") == failing(2, `reclist: "none": no such file or folder`)
+    write_file("latin", [u8(0xe9)])
+    expect run_command("compile latin").exit_code == 2
+    expect run_command("compile").exit_code == 2
+  })
+}
