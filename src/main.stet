@@ -6,16 +6,22 @@ import scan
 import system
 import ./expand
 import ./program { Program }
+import ./recorded
+import ./recordings { Recordings }
 import ./report
 import ./script
 
 // Turns a branching spoken script into a recording list and a playback program.
-data Options { command: Command }
+data Options {
+  command: Command,
+  recorded: cli.File?,  // reuse the recordings that this file lists
+}
 
 type Command =
   | compile(script: cli.File)  // print the recording list and the playback program
+  | todo(script: cli.File)     // print just what's left to record, as lines for the --recorded file
 
-Options is cli.Cli { command as "COMMAND" }
+Options is cli.Cli { command as "COMMAND", recorded as "--recorded FILE" }
 
 // A mistake in one of the user's files. The message says where it is.
 data Mistake { message: Text }
@@ -33,16 +39,23 @@ fn read_file<T: Owned>(file: cli.File, parse: fn(Str) -> T fails scan.ParseError
   }
 }
 
-fn compile(file: cli.File) -> Program {
+fn compile(file: cli.File, recorded_file: cli.File?) -> Program {
   parsed = read_file(file, text => script.parse(text))
-  program.compile(parsed, Map()) catch expand.NoListeners(_) {
+  existing = if recorded_file is some(list) {
+    read_file(list, text => recorded.parse(text))
+  } else {
+    Recordings()
+  }
+
+  program.compile(parsed, existing) catch expand.NoListeners(_) {
     fail Mistake { message: "{file}: the \"never\" lines rule out every listener" }
   }
 }
 
 fn run(options: Options) -> Text {
   match options.command {
-    :compile(file) => report.full(compile(file))
+    :compile(file) => report.full(compile(file, options.recorded))
+    :todo(file) => recorded.written(compile(file, options.recorded).recordings.to_record())
   }
 }
 

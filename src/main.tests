@@ -64,3 +64,32 @@ test "a file that can't be read, or a wrong command line, exits with 2" with sce
     expect run_command("compile").exit_code == 2
   })
 }
+
+test "existing recordings are marked, and played by their own names" with scenarios {
+  with_tool(() => {
+    write_file("have", "hi.wav: Hello.\nunused.wav: <warm>Hello.</warm>")
+    lines = run_command("compile small --recorded have").stdout.lines()
+    expect lines[..3] == [
+      "RECORDING LIST: 1 to record, 1 to reuse",
+      "reuse   hi.wav          Hello.",
+      "record  hello-7178d0f2  <soft>Hello.</soft>",
+    ]
+
+    expect lines.last() == "play   hi.wav          if goal is focus"
+
+    write_file("have", "hi.wav")
+    expect run_command("compile small --recorded have")
+      == failing(1, "have:1:1: expected a recording's name, a colon and its words")
+  })
+}
+
+test "nothing is left to do once todo's lines are added to the file" with scenarios {
+  with_tool(() => {
+    write_file("have", "hi.wav: Hello.")
+    todo = run_command("todo small --recorded have")
+    expect todo == printing("\nhello-7178d0f2: <soft>Hello.</soft>")
+
+    write_file("have", "hi.wav: Hello.{todo.stdout}")
+    expect run_command("todo small --recorded have") == CommandResult {}
+  })
+}

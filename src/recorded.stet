@@ -1,0 +1,52 @@
+// The file that lists existing recordings, with a line such as `hello.wav: <warm>Hello.</warm>` for
+// each.
+
+import scan { Scanner }
+import ./markup { Scope }
+import ./phrase { Phrase, Piece, Stretch }
+import ./recordings { Recordings }
+import ./source
+
+pub fn parse(file: Str) -> Recordings {
+  text = source.clean(file)
+  var input = scan.new(text), found = Recordings()
+  while input.skip_to_token() is not none {
+    at = input.offset()
+    name = input.eat_chars_while(char => not (char == ':' or char.is_unsafe_to_print())).trim()
+    if name.is_empty() or not input.eat(":") {
+      fail input.error_at(at, "expected a recording's name, a colon and its words")
+    }
+
+    said = read_phrase(edit input)
+    if found.get_or_insert(name, said) != said {
+      fail input.error_at(at, "{name} is already the name of a different recording")
+    }
+  }
+
+  found
+}
+
+fn read_phrase(edit input: Scanner) -> Phrase {
+  at = input.offset()
+  var pieces = List<Piece>()
+
+  // Other scripts may share the file, so it can have tones that this one doesn't declare.
+  for passage in markup.read(edit input, Scope { tones: none }, :rest_of_line) {
+    :say(said) = passage.content else fail input.error_at(passage.at, "a recording has no cuts")
+    pieces.extend(said)
+  }
+
+  stretch = Stretch.of(pieces)
+  said = stretch.phrase else fail input.error_at(at, "expected the recording's words")
+  if not (stretch.before.is_empty() and stretch.after.is_empty()) {
+    fail input.error_at(at, "a recording can't begin or end with a pause")
+  }
+
+  said
+}
+
+// Begins with a line break, so that it can be added to a file whose last line has none.
+pub fn written(recordings: Recordings) -> Text {
+  lines = recordings.map((name, said) => "{name}: {said.written()}\n")
+  if lines.is_empty() { "" } else { "\n{lines.join("")}" }
+}

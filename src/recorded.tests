@@ -1,0 +1,32 @@
+import scan
+import ./model { Sample }
+import ./program
+import ./script
+
+test "spacing doesn't matter, and a line can be repeated" {
+  found = parse("# May\ntake 1.wav : <low>Lie</low>  <low>down</low>\n\nb: \\#1\nb:\\#1")
+  expect written(found) == "\ntake 1.wav: <low>Lie down</low>\nb: \\#1\n"
+}
+
+expect written(parse("")) == ""
+
+test "what's written is read back as the same recordings" (seed: u64) {
+  parsed = script.parse(Sample.new(seed).source())
+  compiled = program.compile(parsed, Map()) catch _ { return }  // Some samples have no listeners.
+  expect parse(written(compiled.recordings.needed)) == compiled.recordings.needed
+}
+
+test "a mistake is named and placed" {
+  (text, message) = each(
+    ("Hello\nb: Bye", "expected a recording's name, a colon and its words"),
+    (": Hello", "expected a recording's name, a colon and its words"),
+    ("b:", "expected the recording's words"),
+    ("a: Bye", "a is already the name of a different recording"),
+    ("b: One | two", "a recording has no cuts"),
+    ("b: One [pause 1s]", "a recording can't begin or end with a pause"),
+    ("b: [pause 1s] One", "a recording can't begin or end with a pause"),
+    ("b: [if a is b]One[end]", `there is no choice called "a"`),
+  )
+
+  expect parse("a: Hello\n{text}") fails scan.ParseError { message, line: 2, .. }
+}
