@@ -110,7 +110,8 @@ fn read_piece(edit input: Scanner) -> Piece {
     not (char.is_space() or phrase.is_mark(char) or is_control(char))
   })
 
-  if not text.is_empty() { return :text(Run { text }) }
+  // An accent shouldn't make a new phrase by the way that it was typed.
+  if not text.is_empty() { return :text(Run { text: unicode.nfc(text) }) }
 
   fail input.error(match input.peek() else panic("a block reads no piece at the end") {
     '[' => "expected [if …], [else], [end] or [pause …]"

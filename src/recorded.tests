@@ -10,6 +10,9 @@ test "spacing doesn't matter, and a line can be repeated" {
 
 expect written(parse("")) == ""
 
+// The words are put in one form, but the name has to stay that of the file.
+expect written(parse("cafe\u{301}.wav: cafe\u{301}")) == "\ncafe\u{301}.wav: caf\u{e9}\n"
+
 test "what's written is read back as the same recordings" (seed: u64) {
   parsed = script.parse(Sample.new(seed).source())
   compiled = program.compile(parsed, Map()) catch _ { return }  // Some samples have no listeners.

@@ -5,14 +5,13 @@ import unicode
 
 const blanks = ascii_set(" \t")
 
-// Returns the text without comments, and with the same line numbers. Letters are put in one form,
-// so that an accent doesn't make a new phrase by the way that it was typed.
+// Returns the text without comments, and with the same line numbers.
 pub fn clean(text: Str) -> Text {
   lines = text.trim_prefix("\u{feff}").lines().map(line => {
     if line.trim_start().starts_with("#") { "" } else { line.trim_end() }
   })
 
-  unicode.nfc(lines.join("\n"))
+  lines.join("\n")
 }
 
 pub fn skip_blanks(edit input: Scanner) { input.skip_while(blanks) }
@@ -56,7 +55,7 @@ pub data Name { text: Text, at: Size }
 pub fn read_name(edit input: Scanner, what: Str) -> Name {
   skip_blanks(edit input)
   at = input.offset()
-  text: Text = input.eat_chars_while(is_name_char)
+  text = unicode.nfc(input.eat_chars_while(is_name_char))
   if text.is_empty() or ["and", "or", "not", "is", "else"].has(text) {
     fail input.error_at(at, "expected {what}")
   }

@@ -2,7 +2,10 @@ test "comments go, and lines keep their numbers" {
   expect clean("\u{feff}# about\r\none  \r\n  # more\r\ntwo") == "\none\n\ntwo"
 }
 
-expect clean("cafe\u{301}") == "caf\u{e9}"
+test "a name is the same however its accents were typed" {
+  var input = scan.new("cafe\u{301}")
+  expect read_name(edit input, "a name").text == "caf\u{e9}"
+}
 
 test "a keyword has to be a whole name" {
   var input = scan.new(" order or")
