@@ -4,6 +4,7 @@ import cli
 import io
 import scan
 import system
+import ./answers
 import ./expand
 import ./program { Program }
 import ./recorded
@@ -20,6 +21,8 @@ data Options {
 type Command =
   | compile(script: cli.File)  // print the recording list and the playback program
   | todo(script: cli.File)     // print just what's left to record, as lines for the --recorded file
+  // print what one listener hears, given CHOICE=OPTION
+  | play(script: cli.File, answers: List<Text>)
 
 Options is cli.Cli { command as "COMMAND", recorded as "--recorded FILE" }
 
@@ -56,6 +59,10 @@ fn run(options: Options) -> Text {
   match options.command {
     :compile(file) => report.full(compile(file, options.recorded))
     :todo(file) => recorded.written(compile(file, options.recorded).recordings.to_record())
+    :play(file, given) => {
+      compiled = compile(file, options.recorded)
+      report.playback(compiled, answers.listener_for(compiled, given))
+    }
   }
 }
 
@@ -64,6 +71,7 @@ fn main() -> u8 {
   output = run(options) catch e {
     return match e {
       Mistake(mistake) => io.report(1, system.unquoted_line(mistake.message))
+      answers.BadAnswers(bad) => io.report(2, "reclist: {system.unquoted_line(bad.message)}")
       io.Error(cause) => io.report(2, "reclist: {cause}")
     }
   }

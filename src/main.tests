@@ -93,3 +93,29 @@ test "nothing is left to do once todo's lines are added to the file" with scenar
     expect run_command("todo small --recorded have") == CommandResult {}
   })
 }
+
+test "play prints what one listener hears" with scenarios {
+  with_tool(() => {
+    write_file("have", "a: Hello.\nb: <soft>Hello.</soft>")
+    expect run_command("play small time=evening goal=sleep --recorded have") == printing("""
+      play   a   Hello.
+      pause  1s
+      play   b   <soft>Hello.</soft>
+      """)
+  })
+}
+
+test "play refuses a listener that the script doesn't cover" with scenarios {
+  with_tool(() => {
+    for (given, message) in [
+      ("goal=sleep time=morning", "the script says: never goal is sleep and time is morning"),
+      ("goal=sleep", "expected time=morning|evening"),
+      ("goal=sleep goal=focus", "goal is given twice"),
+      ("goal=run", `"run" isn't an option of goal`),
+      ("mood=low", `there is no choice called "mood"`),
+      ("sleep", `expected CHOICE=OPTION, not "sleep"`),
+    ] {
+      expect run_command("play small {given}") == failing(2, "reclist: {message}")
+    }
+  })
+}

@@ -7,6 +7,16 @@ import ./program { Action, Program }
 
 pub fn full(program: Program) -> Text { "{recording_list(program)}\n{playback_program(program)}" }
 
+// What the program plays to one listener, with each recording's words.
+pub fn playback(program: Program, listener: [Int]) -> Text {
+  columns(program.actions_for(listener).map(action => {
+    action_row(
+      action,
+      if action is :play(name) { program.recordings.needed[name].written() } else { "" },
+    )
+  }))
+}
+
 fn recording_list(program: Program) -> Text {
   list = program.recordings
   new_count = list.to_record().size
