@@ -6,6 +6,7 @@ import scan
 import system
 import ./answers
 import ./expand
+import ./export
 import ./program { Program }
 import ./recorded
 import ./recordings { Recordings }
@@ -19,10 +20,14 @@ data Options {
 }
 
 type Command =
-  | compile(script: cli.File)  // print the recording list and the playback program
-  | todo(script: cli.File)     // print just what's left to record, as lines for the --recorded file
+  | compile(script: cli.File, Format)  // print the recording list and the playback program
+  | todo(script: cli.File)  // print just what's left to record, as lines for the --recorded file
   // print what one listener hears, given CHOICE=OPTION
   | play(script: cli.File, answers: List<Text>)
+
+data Format {
+  json: Bool,  // print them as JSON, for an app
+}
 
 Options is cli.Cli { command as "COMMAND", recorded as "--recorded FILE" }
 
@@ -33,13 +38,15 @@ data Mistake { message: Text }
 fn read_file<T: Owned>(file: cli.File, parse: fn(Str) -> T fails scan.ParseError | TooDeep) -> T {
   text = io.read_text(file.path())
   parse(text) catch e {
-    fail Mistake {
-      message: match e {
-        scan.ParseError(at) => "{file}:{at.line}:{at.column}: {at.message}"
-        TooDeep(_) => "{file}: marks or parentheses are nested too deeply"
-      },
+    fail match e {
+      scan.ParseError(at) => Mistake { message: "{file}:{at.line}:{at.column}: {at.message}" }
+      TooDeep(_) => nested_too_deeply(file)
     }
   }
+}
+
+fn nested_too_deeply(file: cli.File) -> Mistake {
+  Mistake { message: "{file}: marks or parentheses are nested too deeply" }
 }
 
 fn compile(file: cli.File, recorded_file: cli.File?) -> Program {
@@ -57,7 +64,11 @@ fn compile(file: cli.File, recorded_file: cli.File?) -> Program {
 
 fn run(options: Options) -> Text {
   match options.command {
-    :compile(file) => report.full(compile(file, options.recorded))
+    :compile(file, format) => {
+      compiled = compile(file, options.recorded)
+      if not format.json { return report.full(compiled) }
+      export.to_json(compiled) catch TooDeep(_) { fail nested_too_deeply(file) }
+    }
     :todo(file) => recorded.written(compile(file, options.recorded).recordings.to_record())
     :play(file, given) => {
       compiled = compile(file, options.recorded)

@@ -119,3 +119,18 @@ test "play refuses a listener that the script doesn't cover" with scenarios {
     }
   })
 }
+
+test "--json prints the same for an app" with scenarios {
+  with_tool(() => {
+    write_file("tiny", "choice a: x, y, z\nnever a is z\nscript\n[pause 0.25s][if a is x]Hi[end]")
+    write_file("have", "hi: Hi")
+    expect run_command("compile tiny --json --recorded have") == printing(
+      [
+        `{"choices":{"a":["x","y","z"]},"never":[{"chose":{"choice":"a","options":["z"]}}],`,
+        `"recordings":[{"name":"hi","words":"Hi","reused":true}],`,
+        `"steps":[{"when":{"all":[]},"pause_ms":250},`,
+        `{"when":{"chose":{"choice":"a","options":["x"]}},"play":"hi"}]}`,
+      ].join("")
+    )
+  })
+}

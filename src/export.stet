@@ -1,0 +1,52 @@
+// A compiled program as JSON, for the app that plays it. README.md describes the format.
+
+import json { Json }
+import ./conditions { Choice, Condition }
+import ./program { Program }
+
+data Export {
+  choices: Map<Text, List<Text>>,
+  never_when: List<Test>,
+  recordings: List<Recording>,
+  steps: List<Step>,
+}
+
+data Recording { name: Text, words: Text, reused: Bool }
+data Step { when: Test, play: Text? = none, pause_ms: Int? = none }
+data Chose { choice: Text, options: List<Text> }
+type Test = chose(Chose) | opposite(Test) | all(List<Test>) | any(List<Test>)
+
+Export is Json { never_when as "never" }
+Test is Json { opposite as "not" }
+
+pub fn to_json(program: Program) -> Text {
+  list = program.recordings
+  export = Export {
+    choices: Map.of(program.choices, choice => (choice.name, choice.options)),
+    never_when: program.impossible.map(rule => test_for(rule, program.choices)),
+    recordings: list.needed.map((name, said) => {
+      Recording { name, words: said.written(), reused: list.existing.has(name) }
+    }),
+    steps: program.instructions.map(each => {
+      when = test_for(each.when, program.choices)
+      match each.action {
+        :play(name) => Step { when, play: name }
+        :pause(length) => Step { when, pause_ms: length.units }
+      }
+    }),
+  }
+
+  "{json.encode_deep(export)}\n"
+}
+
+fn test_for(condition: Condition, choices: [Choice]) -> Test {
+  match condition {
+    :chose(choice, options) => {
+      names = options.map(option => choices[choice].options[option])
+      :chose(Chose { choice: choices[choice].name, options: names })
+    }
+    :opposite(inner) => :opposite(test_for(inner, choices))
+    :all_of(parts) => :all(parts.map(part => test_for(part, choices)))
+    :any_of(parts) => :any(parts.map(part => test_for(part, choices)))
+  }
+}

@@ -1,0 +1,55 @@
+import ./model { Sample, Sound }
+import ./phrase { Seconds }
+import ./recorded
+import ./samples
+import ./script
+
+// This reads a test as README.md says that an app should.
+fn passes(test: json.Node, answers: Map<Text, Text>) -> Bool {
+  for member in test.entries() {
+    inner = member.value
+    return match member.name {
+      "chose" => {
+        answer = answers[inner.at("choice").text()]
+        inner.at("options").items().any(option => option.text() == answer)
+      }
+      "not" => not passes(inner, answers)
+      "all" => inner.items().all(part => passes(part, answers))
+      "any" => inner.items().any(part => passes(part, answers))
+      else => panic("the format has four kinds of test")
+    }
+  }
+
+  panic("a test has one member")
+}
+
+test "an app that has only the JSON plays what the model says" (seed: u64) {
+  sample = Sample.new(seed)
+  if sample.listeners().is_empty() { return }
+
+  exported = json.parse(to_json(program.compile(script.parse(sample.source()), Map())))
+  lines = exported.at("recordings")
+    .items()
+    .map(each => { "{each.at("name").text()}: {each.at("words").text()}" })
+
+  studio = recorded.parse(lines.join("\n"))
+  for listener in samples.listeners() {
+    var answers = Map<Text, Text>(), heard = List<List<Sound>>()
+    for at, choice in samples.choices { answers[choice.name] = choice.options[listener[at]] }
+
+    is_refused = exported.at("never").items().any(rule => passes(rule, answers))
+    expect is_refused == not sample.listeners().has(listener)
+    if is_refused { continue }
+
+    for step in exported.at("steps").items() {
+      if not passes(step.at("when"), answers) { continue }
+      if step.at("play").opt_text() is some(name) {
+        heard.push(model.sounds_of(studio[name]))
+      } else {
+        heard.push([:pause(Seconds.units(step.at("pause_ms").int()))])
+      }
+    }
+
+    expect heard == sample.playback(listener)
+  }
+}
