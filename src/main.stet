@@ -12,6 +12,7 @@ import ./recorded
 import ./recordings { Recordings }
 import ./report
 import ./script
+import ./warnings
 
 // Turns a branching spoken script into a recording list and a playback program.
 data Options {
@@ -57,9 +58,19 @@ fn compile(file: cli.File, recorded_file: cli.File?) -> Program {
     Recordings()
   }
 
-  program.compile(parsed, existing) catch expand.NoListeners(_) {
+  compiled = program.compile(parsed, existing) catch expand.NoListeners(_) {
     fail Mistake { message: "{file}: the \"never\" lines rule out every listener" }
   }
+
+  for at in warnings.unheard(parsed) {
+    io.print_error("{file}:{at.line}:{at.column}: warning: no listener can come to this")
+  }
+
+  for name, said in warnings.wordless(compiled.recordings.to_record()) {
+    io.print_error("{file}: warning: {name} is just \"{said.plain()}\". Is a cut misplaced?")
+  }
+
+  compiled
 }
 
 fn run(options: Options) -> Text {

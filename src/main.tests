@@ -134,3 +134,15 @@ test "--json prints the same for an app" with scenarios {
     )
   })
 }
+
+test "warnings go to standard error, and don't stop the command" with scenarios {
+  with_tool(() => {
+    write_file("odd", "choice a: x, y\nnever a is y\nscript\nHi |.\n[if a is y] Bye [end]")
+    write_file("have", "hi: Hi")
+    expect run_command("todo odd --recorded have") == CommandResult {
+      stdout: "\ncdb4ee2a: .\n",
+      stderr: "odd:5:13: warning: no listener can come to this\n"
+        + "odd: warning: cdb4ee2a is just \".\". Is a cut misplaced?\n",
+    }
+  })
+}

@@ -79,7 +79,13 @@ fn read_word(edit input: Scanner, edit scope: Scope) {
     options = read_row_options(edit input, scope.choices[choice], edit is_covered)
     source.expect_mark(edit input, ":")
     source.skip_blanks(edit input)
-    row = markup.read(edit input, scope, :rest_of_line)
+    var row = markup.read(edit input, scope, :rest_of_line)
+
+    // An empty row still gets a passage, which shows that its listeners come to the word.
+    if row.is_empty() {
+      row.push(Passage { when: Condition.always(), content: :say([]), at })
+    }
+
     spoken.append(markup.only_if(row, :chose(choice, options)))
   }
 
