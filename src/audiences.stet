@@ -75,6 +75,56 @@ pub fn Diagram.example(self, audience: Audience, choices: [Choice]) -> List<Int>
   if rest is :everybody { listener } else { none }
 }
 
+// Given a listener who isn't in the audience, returns choices such that nobody who agrees with them
+// on all of those is in it either. None of the choices could be left out.
+pub fn Diagram.choices_that_exclude(self, audience: Audience, listener: [Int]) -> List<Int> {
+  var needed = List<Int>(), reachable: List<Audience> = [audience]
+  for choice, option in listener {
+    var by_any_option = Set<Audience>()
+    for start in reachable { @add_outcomes(edit by_any_option, start, choice) }
+
+    if by_any_option.any(rest => @has(rest, listener)) {
+      needed.push(choice)
+      reachable = reachable.map(start => @outcome(start, choice, option))
+    } else {
+      reachable = by_any_option.keys()
+    }
+  }
+
+  needed
+}
+
+pub fn Diagram.has(self, audience: Audience, listener: [Int]) -> Bool {
+  var rest = audience
+  while rest is :fork(at) {
+    fork = @forks[at]
+    rest = if listener[fork.choice] < fork.split { fork.below } else { fork.above }
+  }
+
+  rest is :everybody
+}
+
+// Where the audience's top forks for `choice` lead for one option.
+fn Diagram.outcome(self, audience: Audience, choice: Int, option: Int) -> Audience {
+  var rest = audience
+  while rest is :fork(at) and @forks[at].choice == choice {
+    rest = if option < @forks[at].split { @forks[at].below } else { @forks[at].above }
+  }
+
+  rest
+}
+
+// Adds where they lead for every option.
+fn Diagram.add_outcomes(self, edit outcomes: Set<Audience>, audience: Audience, choice: Int) {
+  var rest = audience
+  while rest is :fork(at) and @forks[at].choice == choice {
+    outcomes.add(@forks[at].below)
+    rest = @forks[at].above
+  }
+
+  outcomes.add(rest)
+}
+
 // Those of `inside` who are in `test`, and those of `outside` who aren't.
 fn Diagram.select(edit self, test: Audience, inside: Audience, outside: Audience) -> Audience {
   if test is :everybody or inside == outside { return inside }

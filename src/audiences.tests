@@ -1,17 +1,12 @@
 import random
 import ./samples
 
-fn Diagram.has_listener(edit self, audience: Audience, listener: [Int]) -> Bool {
-  alone = @meeting(:all_of(List.filled_by(3, choice => :chose(choice, [listener[choice]]))))
-  @both(audience, alone) is not :nobody
-}
-
 test "an audience has just those who meet its condition" (seed: u64) {
   var rng = random.new(seed), diagram = Diagram.new()
   condition = samples.condition(edit rng, 4)
   audience = diagram.meeting(condition)
   for listener in samples.listeners() {
-    expect diagram.has_listener(audience, listener) == condition.holds(listener)
+    expect diagram.has(audience, listener) == condition.holds(listener)
   }
 }
 
@@ -35,4 +30,17 @@ test "many choices don't need many forks" {
   pairs = List.filled_by(50, n => Condition.any_of([:chose(2 * n, [0]), :chose(2 * n + 1, [0])]))
   expect diagram.meeting(:all_of(pairs)) is :fork(_)
   expect diagram.forks.size < 1_000
+}
+
+test "the choices that exclude a listener are enough, and each is needed" (seed: u64) {
+  var rng = random.new(seed), diagram = Diagram.new()
+  condition = Condition.all_of([samples.anyone(), samples.condition(edit rng, 3)])
+  audience = diagram.meeting(condition)
+  members = samples.listeners().filter(listener => condition.holds(listener))
+  for outsider in samples.listeners().filter(listener => not condition.holds(listener)) {
+    needed = diagram.choices_that_exclude(audience, outsider)
+    differences = members.map(member => needed.filter(choice => member[choice] != outsider[choice]))
+    expect differences.all(choices => not choices.is_empty())
+    expect needed.all(choice => differences.has([choice]))
+  }
 }

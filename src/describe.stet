@@ -39,32 +39,17 @@ pub fn condition_for(
 // Adds a group if one is needed, and returns whether more are needed after that.
 fn Cover.grow(edit self, edit diagram: Diagram, choices: [Choice]) -> Bool {
   listener = diagram.example(@left, choices) else return false
-  var group = @needed_tests(edit diagram, listener)
-  for at in 0..group.size { @widen(edit diagram, edit group, at, choices) }
+  var group = diagram.choices_that_exclude(@unwanted, listener)
+    .map(choice => { Test { choice, options: [listener[choice]] } })
+
+  // Most audiences need just this one group, and then widening it would be slow and gain nothing.
+  if diagram.without(@left, passing(edit diagram, group)) is not :nobody {
+    for at in 0..group.size { @widen(edit diagram, edit group, at, choices) }
+  }
 
   @left = diagram.without(@left, passing(edit diagram, group))
   @groups.push(group)
   @left is not :nobody
-}
-
-// Starts with a test for each of the listener's options, and drops those that keep nobody unwanted
-// out.
-fn Cover.needed_tests(self, edit diagram: Diagram, listener: [Int]) -> List<Test> {
-  // Item n has those who agree with the listener on each choice from n on.
-  var agreeing_from = List.filled(listener.size + 1, Audience.everybody)
-  for choice, option in reverse listener {
-    agreeing = diagram.choosing(choice, [option])
-    agreeing_from[choice] = diagram.both(agreeing, agreeing_from[choice + 1])
-  }
-
-  var tests = List<Test>(), not_kept_out = @unwanted
-  for choice, option in listener {
-    if diagram.both(not_kept_out, agreeing_from[choice + 1]) is :nobody { continue }
-    tests.push(Test { choice, options: [option] })
-    not_kept_out = diagram.both(not_kept_out, diagram.choosing(choice, [option]))
-  }
-
-  tests
 }
 
 // Has one of the group's tests accept each option that lets in more of the wanted, and only them.

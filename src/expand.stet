@@ -61,11 +61,12 @@ fn advance(
   var next = Groups<Piece>()
   for (draft, group) in drafts.into_list() {
     reached = diagram.both(group, audience)
-    if reached is not :nobody {
+    if reached is :nobody {
+      add(edit diagram, edit next, draft, group)
+    } else {
       add(edit diagram, edit next, draft_after(draft, passage), reached)
+      add(edit diagram, edit next, draft, diagram.without(group, audience))
     }
-
-    add(edit diagram, edit next, draft, diagram.without(group, audience))
   }
 
   next

@@ -1,0 +1,41 @@
+#!/bin/sh
+# Runs the built program on scripts that are far larger than a real welcome.
+set -eu
+
+expect_summary() {
+  "$PROGRAM" compile "$@" > out
+  [ "$(head -n 1 out)" = "RECORDING LIST: $summary" ] || { head -n 1 out; exit 1; }
+}
+
+# 100 choices, no two neighbors of which are both yes. That's about 10^21 listeners.
+awk 'BEGIN {
+  for (n = 0; n < 100; n++) print "choice c" n ": no, yes"
+  for (n = 0; n < 99; n++) print "never c" n " is yes and c" n + 1 " is yes"
+  print "script"
+  for (n = 0; n < 990; n++) print "Line " n " {c" n % 99 "} {c" n % 99 + 1 "}. [pause 1s] |"
+}' > many
+summary="2970 to record, 0 to reuse" expect_summary many
+
+"$PROGRAM" todo many > recorded
+summary="0 to record, 2970 to reuse" expect_summary many --recorded recorded
+
+"$PROGRAM" compile many --json > json
+[ "$(grep -o '"play":' json | wc -l)" -eq 2970 ]
+
+"$PROGRAM" play many $(seq -f 'c%g=no' 0 99) > heard
+[ "$(grep -c 'no no\.$' heard)" -eq 990 ]
+[ "$(grep -c '^pause  *1s$' heard)" -eq 990 ]
+[ "$(wc -l < heard)" -eq 1980 ]
+
+# 13 choices with no cut between them.
+awk 'BEGIN {
+  for (n = 0; n < 13; n++) print "choice c" n ": no, yes"
+  print "script"
+  for (n = 0; n < 13; n++) print "{c" n "}"
+}' > uncut
+summary="8192 to record, 0 to reuse" expect_summary uncut
+
+# A greeting by any of 500 names.
+printf 'choice name: %s\nchoice time: morning, evening\nscript\nGood {time}, {name}.\n' \
+  "$(seq -s ', ' -f 'n%g' 500)" > names
+summary="1000 to record, 0 to reuse" expect_summary names
