@@ -13,8 +13,19 @@ pub type RecordingList {
   pub readonly needed: Recordings,  // both new and reused ones, in order of their first use
   names: Map<Phrase, Text>,         // for each phrase that exists or is needed
 }
+  // No phrase is recorded under two names.
+  claim every name, said in @needed { @names.get(said) == name }
+
+  // A name that exists already keeps its phrase.
+  claim every name, said in @needed { @existing.get(name) is none or @existing.get(name) == said }
+
+  // A phrase that has been recorded goes by the name of such a recording.
+  claim every _, said in @existing { @names.get(said) is some(name) and @existing.has(name) }
+  claim every said, name in @names { @needed.get(name) == said or @existing.get(name) == said }
 
 pub fn RecordingList.new(take existing: Recordings) -> RecordingList {
+  claim result.existing == old existing and result.needed.is_empty()
+
   var names = Map<Phrase, Text>()
   for name, said in existing {
     if not names.has(said) { names[said] = name }
@@ -25,6 +36,10 @@ pub fn RecordingList.new(take existing: Recordings) -> RecordingList {
 
 // Notes that the phrase is needed, and returns the name of its recording.
 pub fn RecordingList.add(edit self, said: Phrase) -> Text {
+  claim @needed.get(result) == said and @existing == old @existing
+  claim every name, earlier in old @needed { @needed.get(name) == earlier }
+  claim every name, _ in @needed { name == result or (old @needed).has(name) }
+
   name: Text = @names.get(said) else @unused_name(said)
   @names[said] = name
   @needed[name] = said
@@ -32,10 +47,23 @@ pub fn RecordingList.add(edit self, said: Phrase) -> Text {
 }
 
 pub fn RecordingList.to_record(self) -> Recordings {
+  // The narrator reads all that's needed and isn't recorded yet, and reads it once.
+  claim every name, said in @needed { result.get(name) == said or @existing.get(name) == said }
+  claim every name, said in result { @needed.get(name) == said }
+  claim every _, said in result {
+    every _, recorded in @existing { said != recorded }
+  }
+
+  claim every a, said in result {
+    every b, other in result { a == b or said != other }
+  }
+
   @needed.filter((name, _) => not @existing.has(name))
 }
 
 fn RecordingList.unused_name(self, said: Phrase) -> Text {
+  claim not @existing.has(result) and not @needed.has(result)
+
   usual = usual_name(said)
   var name = usual, count = 1
   while @existing.has(name) or @needed.has(name) {
