@@ -5,7 +5,7 @@
 // position. So each set has just one form, and `==` tells whether two audiences have the same
 // listeners.
 
-import ./conditions { Choice, Condition }
+import ./conditions { Choice, Condition, option_of }
 
 // A set of listeners. It only has a meaning in the Diagram that it came from.
 pub type Audience = nobody | everybody | fork(Size)
@@ -17,22 +17,113 @@ pub type Diagram {
   positions: Map<Fork, Size> = Map(),
   selected: Map<(Audience, Audience, Audience), Audience> = Map(),  // `select`'s earlier answers
 }
+  claim every at, fork in @forks { is_among(fork.below, at) and is_among(fork.above, at) }
+  claim every fork, at in @positions { at < @forks.size and @forks[at] == fork }
+  claim every question, found in @selected { is_selection(@forks, question, found) }
 
 // A larger cache would only take memory.
 const max_cached = 1_000_000
 
 pub fn Diagram.new() -> Diagram { Diagram {} }
 
-pub fn Diagram.both(edit self, a: Audience, b: Audience) -> Audience { @select(a, b, :nobody) }
+fn is_among(audience: Audience, fork_count: Int) -> Bool {
+  audience is not :fork(at) or at < fork_count
+}
 
-pub fn Diagram.either(edit self, a: Audience, b: Audience) -> Audience { @select(a, :everybody, b) }
+pub fn Diagram.knows(self, audience: Audience) -> Bool { is_among(audience, @forks.size) }
 
-pub fn Diagram.without(edit self, a: Audience, b: Audience) -> Audience { @select(b, :nobody, a) }
+pub spec fn Diagram.includes(self, audience: Audience, listener: [Int]) -> Bool {
+  leads_in(@forks, audience, listener)
+}
+
+// The audiences of an earlier diagram are still here, with the same listeners.
+pub spec fn Diagram.extends(self, earlier: Diagram) -> Bool { earlier.forks.is_prefix_of(@forks) }
+
+spec fn leads_in(forks: [Fork], audience: Audience, listener: [Int]) -> Bool {
+  decreases forks.size
+
+  :fork(at) = audience else return audience is :everybody
+  at < forks.size and leads_in(forks[..at], forks[at].side_of(listener), listener)
+}
+
+spec fn Fork.side_of(self, listener: [Int]) -> Audience {
+  if option_of(listener, @choice) < @split { @below } else { @above }
+}
+
+spec fn is_selection(
+  forks: [Fork],
+  question: (Audience, Audience, Audience),
+  found: Audience,
+) -> Bool {
+  (test, inside, outside) = question
+  is_among(test, forks.size)
+    and is_among(inside, forks.size)
+    and is_among(outside, forks.size)
+    and is_among(found, forks.size)
+    and every listener: [Int] {
+      leads_in(forks, found, listener)
+        == if leads_in(forks, test, listener) {
+          leads_in(forks, inside, listener)
+        } else {
+          leads_in(forks, outside, listener)
+        }
+    }
+}
+
+proof fn later_forks_change_nothing(
+  forks: [Fork],
+  more: [Fork],
+  audience: Audience,
+  listener: [Int],
+) {
+  about forks.is_prefix_of(more), leads_in(more, audience, listener)
+
+  require forks.is_prefix_of(more), is_among(audience, forks.size)
+
+  claim leads_in(more, audience, listener) == leads_in(forks, audience, listener)
+}
+
+pub fn Diagram.both(edit self, a: Audience, b: Audience) -> Audience {
+  claim @extends(old self) and @knows(result)
+  claim every listener: [Int] {
+    @includes(result, listener) == (@includes(a, listener) and @includes(b, listener))
+  }
+
+  @select(a, b, :nobody)
+}
+
+pub fn Diagram.either(edit self, a: Audience, b: Audience) -> Audience {
+  claim @extends(old self) and @knows(result)
+  claim every listener: [Int] {
+    @includes(result, listener) == (@includes(a, listener) or @includes(b, listener))
+  }
+
+  @select(a, :everybody, b)
+}
+
+pub fn Diagram.without(edit self, a: Audience, b: Audience) -> Audience {
+  claim @extends(old self) and @knows(result)
+  claim every listener: [Int] {
+    @includes(result, listener) == (@includes(a, listener) and not @includes(b, listener))
+  }
+
+  @select(b, :nobody, a)
+}
 
 // Those who chose one of `options`.
 pub fn Diagram.choosing(edit self, choice: Int, options: [Int]) -> Audience {
+  claim @extends(old self) and @knows(result)
+  claim every listener: [Int] {
+    @includes(result, listener) == options.has(option_of(listener, choice))
+  }
+
   var found = Audience.nobody
-  for option in reverse options {
+  for at, option in reverse options {
+    invariant @extends(old self) and @knows(found)
+    invariant every listener: [Int] {
+      @includes(found, listener) == options[at..].has(option_of(listener, choice))
+    }
+
     up_to = @add(Fork { choice, split: option + 1, below: :everybody, above: :nobody })
     just = @add(Fork { choice, split: option, below: :nobody, above: up_to })
     found = @either(just, found)
@@ -42,17 +133,36 @@ pub fn Diagram.choosing(edit self, choice: Int, options: [Int]) -> Audience {
 }
 
 pub fn Diagram.meeting(edit self, condition: Condition) -> Audience {
+  claim @extends(old self) and @knows(result)
+  claim every listener: [Int] { @includes(result, listener) == condition.is_met(listener) }
+
   match condition {
     :chose(choice, options) => @choosing(choice, options)
     :opposite(inner) => @without(:everybody, @meeting(inner))
     :all_of(parts) => {
       var found = Audience.everybody
-      for part in reverse parts { found = @both(@meeting(part), found) }
+      for at, part in reverse parts {
+        invariant @extends(old self) and @knows(found)
+        invariant every listener: [Int] {
+          @includes(found, listener) == every i in at..parts.size { parts[i].is_met(listener) }
+        }
+
+        found = @both(@meeting(part), found)
+      }
+
       found
     }
     :any_of(parts) => {
       var found = Audience.nobody
-      for part in reverse parts { found = @either(@meeting(part), found) }
+      for at, part in reverse parts {
+        invariant @extends(old self) and @knows(found)
+        invariant every listener: [Int] {
+          @includes(found, listener) == any i in at..parts.size { parts[i].is_met(listener) }
+        }
+
+        found = @either(@meeting(part), found)
+      }
+
       found
     }
   }
@@ -127,6 +237,9 @@ fn Diagram.add_outcomes(self, edit outcomes: Set<Audience>, audience: Audience, 
 
 // Those of `inside` who are in `test`, and those of `outside` who aren't.
 fn Diagram.select(edit self, test: Audience, inside: Audience, outside: Audience) -> Audience {
+  require @knows(test), @knows(inside), @knows(outside)
+  claim @extends(old self) and is_selection(@forks, (test, inside, outside), result)
+
   if test is :everybody or inside == outside { return inside }
   if test is :nobody { return outside }
   if inside is :everybody and outside is :nobody { return test }
@@ -154,15 +267,31 @@ fn Diagram.first_fork(self, audience: Audience, other: (Int, Int)) -> (Int, Int)
   if own < other { own } else { other }
 }
 
-// What's left of an audience on each side of a split that comes no later than its top fork.
+// An audience that's the same below the split, and one that's the same above it. If the split comes
+// no later than the audience's top fork, they have no fork for it.
 fn Diagram.sides(self, audience: Audience, choice: Int, split: Int) -> (Audience, Audience) {
+  require @knows(audience)
+  claim @knows(result.0) and @knows(result.1)
+  claim every listener: [Int] {
+    @includes(audience, listener)
+      == @includes(if option_of(listener, choice) < split { result.0 } else { result.1 }, listener)
+  }
+
   :fork(at) = audience else return (audience, audience)
   fork = @forks[at]
   if fork.choice != choice { return (audience, audience) }
-  (fork.below, if fork.split == split { fork.above } else { audience })
+  below = if split <= fork.split { fork.below } else { audience }
+  above = if split >= fork.split { fork.above } else { audience }
+  (below, above)
 }
 
 fn Diagram.add(edit self, fork: Fork) -> Audience {
+  require @knows(fork.below), @knows(fork.above)
+  claim @extends(old self) and @knows(result)
+  claim every listener: [Int] {
+    @includes(result, listener) == (old self).includes(fork.side_of(listener), listener)
+  }
+
   // A fork is left out if the listeners just above its split go where those below it do.
   if @sides(fork.above, fork.choice, fork.split).0 == fork.below { return fork.above }
   if @positions.get(fork) is some(at) { return :fork(at) }

@@ -25,9 +25,23 @@ pub fn Condition.any(take parts: List<Condition>) -> Condition {
   if parts.size == 1 { parts.remove(0) } else { :any_of(parts) }
 }
 
-pub fn Condition.holds(self, listener: [Int]) -> Bool {
+// For proofs, a listener has an option even for a choice that doesn't exist.
+pub spec fn option_of(listener: [Int], choice: Int) -> Int { listener.get(choice) else 0 }
+
+pub spec fn Condition.is_met(self, listener: [Int]) -> Bool {
   match self {
-    :chose(choice, options) => listener.get(choice) is some(option) and options.has(option)
+    :chose(choice, options) => options.has(option_of(listener, choice))
+    :opposite(inner) => not inner.is_met(listener)
+    :all_of(parts) => every part in parts { part.is_met(listener) }
+    :any_of(parts) => any part in parts { part.is_met(listener) }
+  }
+}
+
+pub fn Condition.holds(self, listener: [Int]) -> Bool {
+  claim result == @is_met(listener)
+
+  match self {
+    :chose(choice, options) => options.has(listener[choice])
     :opposite(inner) => not inner.holds(listener)
     :all_of(parts) => parts.all(part => part.holds(listener))
     :any_of(parts) => parts.any(part => part.holds(listener))
