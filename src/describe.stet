@@ -16,8 +16,32 @@ pub fn condition_for(
   possible: Audience,
   choices: [Choice],
 ) -> Condition {
+  claim diagram.extends(old diagram)
+  claim every listener: [Int] {
+    if diagram.includes(possible, listener) {
+      result.is_met(listener) == diagram.includes(audience, listener)
+    }
+  }
+
   inside = diagram.both(audience, possible)
   outside = diagram.without(possible, audience)
+  found = search(edit diagram, inside, outside, choices)
+
+  // The search isn't proved, so its answer is checked.
+  if diagram.both(diagram.meeting(found), possible) != inside {
+    panic("a condition picks the audience that it was made for")
+  }
+
+  found
+}
+
+fn search(
+  edit diagram: Diagram,
+  inside: Audience,
+  outside: Audience,
+  choices: [Choice],
+) -> Condition {
+  claim diagram.extends(old diagram)
 
   // Listing who is in can take exponentially more groups than listing who is out, as it does for
   // the last of many `else if` branches, and so can the reverse. So the two take turns.
@@ -38,6 +62,8 @@ pub fn condition_for(
 
 // Adds a group if one is needed, and returns whether more are needed after that.
 fn Cover.grow(edit self, edit diagram: Diagram, choices: [Choice]) -> Bool {
+  claim diagram.extends(old diagram)
+
   listener = diagram.example(@left, choices) else return false
   var group = diagram.choices_that_exclude(@unwanted, listener)
     .map(choice => { Test { choice, options: [listener[choice]] } })
@@ -54,6 +80,8 @@ fn Cover.grow(edit self, edit diagram: Diagram, choices: [Choice]) -> Bool {
 
 // Has one of the group's tests accept each option that lets in more of the wanted, and only them.
 fn Cover.widen(self, edit diagram: Diagram, edit group: List<Test>, at: Int, choices: [Choice]) {
+  claim diagram.extends(old diagram)
+
   others = diagram.both(passing(edit diagram, group[..at]), passing(edit diagram, group[at + 1..]))
   edit test = group[at]
   missed = diagram.without(@wanted, diagram.choosing(test.choice, test.options))
