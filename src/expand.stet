@@ -7,6 +7,7 @@
 import ./audiences { Audience, Diagram }
 import ./conditions { Choice, Condition }
 import ./describe
+import ./groups { Groups, add, are_known, is_in, is_in_none, is_only_in }
 import ./markup { Passage }
 import ./phrase { Phrase, Piece, Seconds, Stretch }
 import ./script { Script }
@@ -18,17 +19,91 @@ pub data Step { when: Condition, cue: Cue }
 
 pub data NoListeners {}
 
-// Listeners, sorted into audiences that don't overlap and aren't empty.
-type Groups<T> = Map<List<T>, Audience>
+// A draft is played as its opening pauses, its phrase if it has one, and its closing pauses.
+type Part = opening | words | closing
+
+pub spec fn heard(steps: [Step], listener: [Int]) -> [Cue] {
+  steps.filter(step => step.when.is_met(listener)).map(step => step.cue)
+}
+
+// What a listener should hear. They read their own passages in order, and at each of their cuts and
+// at the end, all that they've read since the last one is played.
+pub spec fn scripted(passages: [Passage], listener: [Int]) -> [Cue] {
+  until_last_cut(passages, listener) + cues_of(since_last_cut(passages, listener))
+}
+
+spec fn until_last_cut(passages: [Passage], listener: [Int]) -> [Cue] {
+  last = passages.last() else return []
+  earlier = passages[..passages.size - 1]
+  if last.when.is_met(listener) and last.content is :cut {
+    until_last_cut(earlier, listener) + cues_of(since_last_cut(earlier, listener))
+  } else {
+    until_last_cut(earlier, listener)
+  }
+}
+
+spec fn since_last_cut(passages: [Passage], listener: [Int]) -> [Piece] {
+  last = passages.last() else return []
+  draft = since_last_cut(passages[..passages.size - 1], listener)
+  if last.when.is_met(listener) { after_reading(draft, last) } else { draft }
+}
+
+spec fn after_reading(draft: [Piece], passage: Passage) -> [Piece] {
+  if passage.content is :say(pieces) { followed_by(draft, pieces) } else { [] }
+}
+
+// A space counts only after something that isn't one.
+spec fn followed_by(draft: [Piece], pieces: [Piece]) -> [Piece] {
+  last = pieces.last() else return draft
+  rest = followed_by(draft, pieces[..pieces.size - 1])
+  if last is :space and (rest.size == 0 or rest[rest.size - 1] is :space) {
+    rest
+  } else {
+    rest + [last]
+  }
+}
+
+spec fn cues_of(draft: [Piece]) -> [Cue] {
+  if draft.size > 1 << 48 { return [] }  // No list in a real run is that long.
+  part_of(draft, :opening) + part_of(draft, :words) + part_of(draft, :closing)
+}
+
+spec fn part_of(draft: List<Piece>, part: Part) -> [Cue] { cues_in(draft, part) else [] }
+
+proof fn heard_in_turn(first: [Step], second: [Step], listener: [Int]) {
+  about heard(first + second, listener)
+  claim heard(first + second, listener) == heard(first, listener) + heard(second, listener)
+}
 
 pub fn expand(script: Script) -> List<Step> {
+  claim if succeeds {
+    every listener: [Int] {
+      if script.allows(listener) {
+        heard(result, listener) == scripted(script.passages, listener)
+      }
+    }
+  }
+
+  claim if fails {
+    every listener: [Int] { not script.allows(listener) }
+  }
+
   var diagram = Diagram.new()
   possible = diagram.meeting(script.possible())
   if possible is :nobody { fail NoListeners {} }
 
   var steps = List<Step>(), drafts = Groups<Piece>()
   drafts[[]] = possible
-  for passage in script.passages {
+  for at, passage in script.passages {
+    invariant diagram.knows(possible) and are_known(diagram, drafts)
+    invariant every listener: [Int] {
+      if script.allows(listener) {
+        diagram.includes(possible, listener)
+          and is_only_in(diagram, drafts, since_last_cut(script.passages[..at], listener), listener)
+          and heard(steps, listener) == until_last_cut(script.passages[..at], listener)
+      }
+    }
+
     audience = diagram.meeting(passage.when)
     if passage.content is :cut {
       steps.append(steps_at_cut(edit diagram, drafts, audience, possible, script.choices))
@@ -40,17 +115,6 @@ pub fn expand(script: Script) -> List<Step> {
   steps + steps_at_cut(edit diagram, drafts, :everybody, possible, script.choices)
 }
 
-fn add<T: Key + Copy>(
-  edit diagram: Diagram,
-  edit groups: Groups<T>,
-  take key: List<T>,
-  audience: Audience,
-) {
-  if audience is :nobody { return }
-  earlier = groups.get(key) else Audience.nobody
-  groups.put(key, diagram.either(earlier, audience))
-}
-
 // Returns the drafts as they are once `audience` has come to the passage.
 fn advance(
   edit diagram: Diagram,
@@ -58,8 +122,37 @@ fn advance(
   audience: Audience,
   passage: Passage,
 ) -> Groups<Piece> {
+  proved require are_known(diagram, drafts), diagram.knows(audience)
+  claim diagram.extends(old diagram) and are_known(diagram, result)
+  claim every listener: [Int] {
+    every draft: List<Piece> {
+      if is_only_in(old diagram, old drafts, draft, listener) {
+        if (old diagram).includes(audience, listener) {
+          is_only_in(diagram, result, after_reading(draft, passage), listener)
+        } else {
+          is_only_in(diagram, result, draft, listener)
+        }
+      }
+    }
+  }
+
   var next = Groups<Piece>()
-  for (draft, group) in drafts.into_list() {
+  for at, (draft, group) in drafts.into_list() {
+    invariant diagram.extends(old diagram) and are_known(diagram, next)
+    invariant every listener: [Int] {
+      every own: List<Piece> {
+        if is_only_in(old diagram, old drafts, own, listener) {
+          if not ((old drafts).position(own) is some(i) and i < at) {
+            is_in_none(diagram, next, listener)
+          } else if (old diagram).includes(audience, listener) {
+            is_only_in(diagram, next, after_reading(own, passage), listener)
+          } else {
+            is_only_in(diagram, next, own, listener)
+          }
+        }
+      }
+    }
+
     reached = diagram.both(group, audience)
     if reached is :nobody {
       add(edit diagram, edit next, draft, group)
@@ -73,15 +166,29 @@ fn advance(
 }
 
 fn draft_after(draft: [Piece], passage: Passage) -> List<Piece> {
+  claim result == after_reading(draft, passage)
+
   :say(pieces) = passage.content else return []
   var longer = copy draft
-  for piece in pieces {
+  for at, piece in pieces {
+    invariant longer == followed_by(draft, pieces[..at])
+
     // Spaces that part nothing are left out, or each way of laying out a script would be a draft.
     if piece is :space and (longer.is_empty() or longer.last() is some(:space)) { continue }
     longer.push(piece)
   }
 
   longer
+}
+
+// Returns none if the draft has no words to say.
+fn cues_in(draft: [Piece], part: Part) -> List<Cue>? {
+  stretch = Stretch.of(draft)
+  match part {
+    :opening => stretch.before.map(length => :pause(length))
+    :words => [:say(try stretch.phrase)]
+    :closing => stretch.after.map(length => :pause(length))
+  }
 }
 
 // The steps that play the drafts of those in `audience`. The opening pauses, the phrases and the
@@ -93,20 +200,69 @@ fn steps_at_cut(
   possible: Audience,
   choices: [Choice],
 ) -> List<Step> {
-  var before = Groups<Cue>(), phrases = Groups<Cue>(), after = Groups<Cue>()
-  for draft, group in drafts {
-    reached = diagram.both(group, audience)
-    if reached is :nobody { continue }
-
-    stretch = Stretch.of(draft)
-    add(edit diagram, edit before, stretch.before.map(length => :pause(length)), reached)
-    if stretch.phrase is some(said) { add(edit diagram, edit phrases, [:say(said)], reached) }
-    add(edit diagram, edit after, stretch.after.map(length => :pause(length)), reached)
+  proved require are_known(diagram, drafts), diagram.knows(audience), diagram.knows(possible)
+  claim diagram.extends(old diagram)
+  claim every listener: [Int] {
+    every draft: List<Piece> {
+      if (old diagram).includes(possible, listener)
+          and is_only_in(old diagram, drafts, draft, listener) {
+        heard(result, listener)
+          == if (old diagram).includes(audience, listener) { cues_of(draft) } else { [] }
+      }
+    }
   }
 
-  steps_for(edit diagram, before, possible, choices)
-    + steps_for(edit diagram, phrases, possible, choices)
-    + steps_for(edit diagram, after, possible, choices)
+  opening = regroup(edit diagram, drafts, audience, :opening)
+  words = regroup(edit diagram, drafts, audience, :words)
+  closing = regroup(edit diagram, drafts, audience, :closing)
+  steps_for(edit diagram, opening, possible, choices)
+    + steps_for(edit diagram, words, possible, choices)
+    + steps_for(edit diagram, closing, possible, choices)
+}
+
+// Sorts those in `audience` by one part of their drafts.
+fn regroup(
+  edit diagram: Diagram,
+  drafts: Groups<Piece>,
+  audience: Audience,
+  part: Part,
+) -> Groups<Cue> {
+  proved require are_known(diagram, drafts), diagram.knows(audience)
+  claim diagram.extends(old diagram) and are_known(diagram, result)
+  claim every listener: [Int] {
+    every draft: List<Piece> {
+      if is_only_in(old diagram, drafts, draft, listener) {
+        if (old diagram).includes(audience, listener) {
+          is_only_in(diagram, result, part_of(draft, part), listener)
+        } else {
+          is_in_none(diagram, result, listener)
+        }
+      }
+    }
+  }
+
+  var sorted = Groups<Cue>()
+  for draft, group in drafts {
+    invariant diagram.extends(old diagram) and are_known(diagram, sorted)
+    invariant every listener: [Int] {
+      every own: List<Piece> {
+        if is_only_in(old diagram, drafts, own, listener) {
+          if (old diagram).includes(audience, listener) and not _rest.has(own) {
+            is_only_in(diagram, sorted, part_of(own, part), listener)
+          } else {
+            is_in_none(diagram, sorted, listener)
+          }
+        }
+      }
+    }
+
+    reached = diagram.both(group, audience)
+    if reached is not :nobody {
+      add(edit diagram, edit sorted, cues_in(draft, part) else [], reached)
+    }
+  }
+
+  sorted
 }
 
 fn steps_for(
@@ -115,12 +271,49 @@ fn steps_for(
   possible: Audience,
   choices: [Choice],
 ) -> List<Step> {
+  proved require are_known(diagram, groups), diagram.knows(possible)
+  claim diagram.extends(old diagram)
+  claim every listener: [Int] {
+    if (old diagram).includes(possible, listener) {
+      (if is_in_none(old diagram, groups, listener) { heard(result, listener) == [] })
+        and every cues: List<Cue> {
+          if is_only_in(old diagram, groups, cues, listener) { heard(result, listener) == cues }
+        }
+    }
+  }
+
   var steps = List<Step>()
   for cues, group in groups {
+    invariant diagram.extends(old diagram)
+    invariant every listener: [Int] {
+      if (old diagram).includes(possible, listener) {
+        (if is_in_none(old diagram, groups, listener) { heard(steps, listener) == [] })
+          and every own: List<Cue> {
+            if is_only_in(old diagram, groups, own, listener) {
+              heard(steps, listener) == if _rest.has(own) { [] } else { own }
+            }
+          }
+      }
+    }
+
     if cues.is_empty() { continue }
     when = describe.condition_for(edit diagram, group, possible, choices)
-    for cue in cues { steps.push(Step { when, cue }) }
+    prove every listener: [Int] {
+      if (old diagram).includes(possible, listener) {
+        when.is_met(listener) == is_in(old diagram, groups, cues, listener)
+      }
+    }
+
+    steps.append(steps_when(when, cues))
   }
 
   steps
+}
+
+fn steps_when(when: Condition, cues: [Cue]) -> List<Step> {
+  claim every listener: [Int] {
+    heard(result, listener) == if when.is_met(listener) { cues } else { [] }
+  }
+
+  cues.map(cue => Step { when, cue })
 }

@@ -1,7 +1,7 @@
 // Reads a whole script: its declarations, and then what is spoken.
 
 import scan { Scanner }
-import ./conditions { Choice, Condition }
+import ./conditions { Choice, Condition, option_of }
 import ./markup { Passage, Scope }
 import ./phrase { Run }
 import ./source { Name }
@@ -13,13 +13,27 @@ pub data Script {
   text: Text,  // The passages' offsets refer to this.
 }
 
-// Holds for those who have a real option for each choice, in a combination that isn't ruled out.
-pub fn Script.possible(self) -> Condition {
-  answered = List.filled_by(@choices.size, choice => {
-    Condition.chose(choice, List.filled_by(@choices[choice].options.size, option => option))
-  })
+// The listener has a real option for each choice, in a combination that isn't ruled out.
+pub spec fn Script.allows(self, listener: [Int]) -> Bool {
+  (every at, choice in @choices { 0 <= option_of(listener, at) < choice.options.size })
+    and every rule in @impossible { not rule.is_met(listener) }
+}
 
+pub fn Script.possible(self) -> Condition {
+  claim every listener: [Int] { result.is_met(listener) == @allows(listener) }
+
+  answered = List.filled_by(@choices.size, at => any_option(at, @choices[at]))
   :all_of([:all_of(answered), :opposite(:any_of(@impossible))])
+}
+
+fn any_option(at: Int, choice: Choice) -> Condition {
+  claim every listener: [Int] {
+    result.is_met(listener) == (0 <= option_of(listener, at) < choice.options.size)
+  }
+
+  options = List.filled_by(choice.options.size, option => option)
+  prove every option in 0..options.size { options[option] == option and options.has(option) }
+  :chose(at, options)
 }
 
 pub fn parse(file: Str) -> Script {
