@@ -1,7 +1,7 @@
 // Compiles a script into a recording list and a playback program.
 
 import ./conditions { Choice, Condition }
-import ./expand
+import ./expand { Cue, Step }
 import ./phrase { Seconds }
 import ./recordings { RecordingList, Recordings }
 import ./script { Script }
@@ -19,9 +19,68 @@ pub data Program {
   instructions: List<Instruction>,
 }
 
+pub spec fn actions_of(instructions: [Instruction], listener: [Int]) -> [Action] {
+  instructions.filter(each => each.when.is_met(listener)).map(each => each.action)
+}
+
+// Doing the actions with these recordings makes just these cues.
+pub spec fn sound_like(actions: [Action], recordings: Recordings, cues: [Cue]) -> Bool {
+  actions.size == cues.size and every at, action in actions { makes(action, recordings, cues[at]) }
+}
+
+spec fn makes(action: Action, recordings: Recordings, cue: Cue) -> Bool {
+  match action {
+    :play(name) => cue is :say(said) and recordings.get(name) == said
+    :pause(length) => cue == :pause(length)
+  }
+}
+
+spec fn follow(instructions: [Instruction], recordings: Recordings, steps: [Step]) -> Bool {
+  instructions.size == steps.size and every at, each in instructions {
+    each.when == steps[at].when and makes(each.action, recordings, steps[at].cue)
+  }
+}
+
+proof fn followers_sound_alike(
+  instructions: [Instruction],
+  recordings: Recordings,
+  steps: [Step],
+  listener: [Int],
+) {
+  require follow(instructions, recordings, steps)
+  claim sound_like(actions_of(instructions, listener), recordings, expand.heard(steps, listener))
+
+  if steps.size > 0 {
+    last = steps.size - 1
+    followers_sound_alike(instructions[..last], recordings, steps[..last], listener)
+  }
+}
+
 pub fn compile(script: Script, take existing: Recordings) -> Program {
+  // Each listener whom the script allows is played what it says to them, and nothing else.
+  claim if succeeds {
+    every listener: [Int] {
+      if script.allows(listener) {
+        sound_like(
+          actions_of(result.instructions, listener),
+          result.recordings.needed,
+          expand.scripted(script.passages, listener),
+        )
+      }
+    }
+  }
+
+  claim if succeeds { result.recordings.existing == old existing }
+  claim if fails {
+    every listener: [Int] { not script.allows(listener) }
+  }
+
+  steps = expand.expand(script)
   var recordings = RecordingList.new(existing), instructions = List<Instruction>()
-  for step in expand.expand(script) {
+  for at, step in steps {
+    invariant follow(instructions, recordings.needed, steps[..at])
+    invariant recordings.existing == old existing
+
     action: Action = match step.cue {
       :say(said) => :play(recordings.add(said))
       :pause(length) => :pause(length)
@@ -30,9 +89,17 @@ pub fn compile(script: Script, take existing: Recordings) -> Program {
     instructions.push(Instruction { when: step.when, action })
   }
 
+  prove every listener: [Int] {
+    sound_like(actions_of(instructions, listener), recordings.needed, expand.heard(steps, listener))
+  } by {
+    followers_sound_alike(instructions, recordings.needed, steps, listener)
+  }
+
   Program { choices: script.choices, impossible: script.impossible, recordings, instructions }
 }
 
 pub fn Program.actions_for(self, listener: [Int]) -> List<Action> {
+  claim result == actions_of(@instructions, listener)
+
   @instructions.filter(each => each.when.holds(listener)).map(each => each.action)
 }
