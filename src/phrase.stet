@@ -20,12 +20,39 @@ const marks = ascii_set(`[]{}<>|#\`)
 
 pub fn is_mark(char: Char) -> Bool { u8.of(Int(char)) is some(byte) and marks.has(byte) }
 
+// One byte of a word with its tones, or a pause.
+spec type Sound = letter(u8, List<Text>) | silence(Seconds)
+
+// All that the pieces hold, but for spaces.
+spec fn sounds(pieces: [Piece]) -> [Sound] { pieces.flat_map(piece => sounds_in(piece)) }
+
+spec fn sounds_in(piece: Piece) -> [Sound] {
+  match piece {
+    :text(run) => letters(run.text.bytes, run.tones)
+    :space => []
+    :pause(length) => [:silence(length)]
+  }
+}
+
+spec fn letters(text: [u8], tones: List<Text>) -> [Sound] {
+  text.filter(byte => byte != ' ').map(byte => Sound.letter(byte, tones))
+}
+
+spec fn silences(lengths: [Seconds]) -> [Sound] { lengths.map(length => Sound.silence(length)) }
+
 pub fn Stretch.of(pieces: [Piece]) -> Stretch {
+  // No letter, tone or pause is lost, added or moved.
+  claim sounds(pieces)
+    == silences(result.before)
+      + (if result.phrase is some(said) { sounds(said.pieces) } else { [] })
+      + silences(result.after)
+
   first = pieces.find_where(piece => piece is :text(_))
   last = pieces.find_last_where(piece => piece is :text(_))
   (some(start), some(end)) = (first, last)
     else return Stretch { before: pauses_in(pieces), phrase: none, after: [] }
 
+  prove pieces == pieces[..start] + pieces[start..end + 1] + pieces[end + 1..]
   Stretch {
     before: pauses_in(pieces[..start]),
     phrase: Phrase { pieces: join_runs(pieces[start..end + 1]) },
@@ -34,13 +61,27 @@ pub fn Stretch.of(pieces: [Piece]) -> Stretch {
 }
 
 fn pauses_in(pieces: [Piece]) -> List<Seconds> {
-  pieces.filter_map(piece => if piece is :pause(length) { length } else { none })
+  proved require every piece in pieces { piece is not :text(_) }
+  claim silences(result) == sounds(pieces)
+
+  var lengths = List<Seconds>()
+  for at, piece in pieces {
+    invariant silences(lengths) == sounds(pieces[..at])
+
+    if piece is :pause(length) { lengths.push(length) }
+  }
+
+  lengths
 }
 
 // Joins neighbors that have the same tones, and keeps a space only where it parts two runs.
 fn join_runs(pieces: [Piece]) -> List<Piece> {
+  claim sounds(result) == sounds(pieces)
+
   var joined = List<Piece>(), is_after_space = false
-  for piece in pieces {
+  for at, piece in pieces {
+    invariant sounds(joined) == sounds(pieces[..at])
+
     match piece {
       :space => {}
       :pause(_) => joined.push(piece)
@@ -54,6 +95,8 @@ fn join_runs(pieces: [Piece]) -> List<Piece> {
 }
 
 fn add_run(edit joined: List<Piece>, run: Run, is_after_space: Bool) {
+  claim sounds(joined) == sounds(old joined) + letters(run.text.bytes, run.tones)
+
   if edit joined.last() is some(:text(previous)) {
     if previous.tones == run.tones {
       if is_after_space { previous.text.push(' ') }
