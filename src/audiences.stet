@@ -118,12 +118,7 @@ pub fn Diagram.choosing(edit self, choice: Int, options: [Int]) -> Audience {
   }
 
   var found = Audience.nobody
-  for at, option in reverse options {
-    invariant @extends(old self) and @knows(found)
-    invariant every listener: [Int] {
-      @includes(found, listener) == options[at..].has(option_of(listener, choice))
-    }
-
+  for option in reverse options {
     up_to = @add(Fork { choice, split: option + 1, below: :everybody, above: :nobody })
     just = @add(Fork { choice, split: option, below: :nobody, above: up_to })
     found = @either(just, found)

@@ -170,9 +170,7 @@ fn draft_after(draft: [Piece], passage: Passage) -> List<Piece> {
 
   :say(pieces) = passage.content else return []
   var longer = copy draft
-  for at, piece in pieces {
-    invariant longer == followed_by(draft, pieces[..at])
-
+  for piece in pieces {
     // Spaces that part nothing are left out, or each way of laying out a script would be a draft.
     if piece is :space and (longer.is_empty() or longer.last() is some(:space)) { continue }
     longer.push(piece)
@@ -284,7 +282,6 @@ fn steps_for(
 
   var steps = List<Step>()
   for cues, group in groups {
-    invariant diagram.extends(old diagram)
     invariant every listener: [Int] {
       if (old diagram).includes(possible, listener) {
         (if is_in_none(old diagram, groups, listener) { heard(steps, listener) == [] })

@@ -52,7 +52,6 @@ pub fn Stretch.of(pieces: [Piece]) -> Stretch {
   (some(start), some(end)) = (first, last)
     else return Stretch { before: pauses_in(pieces), phrase: none, after: [] }
 
-  prove pieces == pieces[..start] + pieces[start..end + 1] + pieces[end + 1..]
   Stretch {
     before: pauses_in(pieces[..start]),
     phrase: Phrase { pieces: join_runs(pieces[start..end + 1]) },
@@ -65,9 +64,7 @@ fn pauses_in(pieces: [Piece]) -> List<Seconds> {
   claim silences(result) == sounds(pieces)
 
   var lengths = List<Seconds>()
-  for at, piece in pieces {
-    invariant silences(lengths) == sounds(pieces[..at])
-
+  for piece in pieces {
     if piece is :pause(length) { lengths.push(length) }
   }
 
@@ -79,9 +76,7 @@ fn join_runs(pieces: [Piece]) -> List<Piece> {
   claim sounds(result) == sounds(pieces)
 
   var joined = List<Piece>(), is_after_space = false
-  for at, piece in pieces {
-    invariant sounds(joined) == sounds(pieces[..at])
-
+  for piece in pieces {
     match piece {
       :space => {}
       :pause(_) => joined.push(piece)

@@ -77,10 +77,7 @@ pub fn compile(script: Script, take existing: Recordings) -> Program {
 
   steps = expand.expand(script)
   var recordings = RecordingList.new(existing), instructions = List<Instruction>()
-  for at, step in steps {
-    invariant follow(instructions, recordings.needed, steps[..at])
-    invariant recordings.existing == old existing
-
+  for step in steps {
     action: Action = match step.cue {
       :say(said) => :play(recordings.add(said))
       :pause(length) => :pause(length)

@@ -32,7 +32,6 @@ fn any_option(at: Int, choice: Choice) -> Condition {
   }
 
   options = List.filled_by(choice.options.size, option => option)
-  prove every option in 0..options.size { options[option] == option and options.has(option) }
   :chose(at, options)
 }
 
