@@ -30,6 +30,7 @@ fn is_among(audience: Audience, fork_count: Int) -> Bool {
   audience is not :fork(at) or at < fork_count
 }
 
+// The audience refers to no fork that this diagram lacks.
 pub fn Diagram.knows(self, audience: Audience) -> Bool { is_among(audience, @forks.size) }
 
 pub spec fn Diagram.includes(self, audience: Audience, listener: [Int]) -> Bool {
@@ -50,6 +51,7 @@ spec fn Fork.side_of(self, listener: [Int]) -> Audience {
   if option_of(listener, @choice) < @split { @below } else { @above }
 }
 
+// `found` is the right answer to a call of `select`.
 spec fn is_selection(
   forks: [Fork],
   question: (Audience, Audience, Audience),

@@ -1,74 +1,28 @@
 // Expands a script's variations between its cuts.
 //
-// It goes through the script once for all listeners. It sorts them by what they've been told since
-// their last cut, and at a cut that becomes steps of the playback. So the work depends on how many
-// variations there are between two cuts, and not on how many listeners there are.
+// It goes through the script once for all listeners. It sorts them by their drafts, and at a cut
+// those become steps of the playback. So the work depends on how many variations there are between
+// two cuts, and not on how many listeners there are.
 
 import ./audiences { Audience, Diagram }
 import ./conditions { Choice, Condition }
 import ./describe
 import ./groups { Groups, add, are_known, is_in, is_in_none, is_only_in }
 import ./markup { Passage }
-import ./phrase { Phrase, Piece, Seconds, Stretch }
+import ./meaning {
+  Cue, Part, after_reading, cues_in, cues_of, part_of, scripted, since_last_cut, until_last_cut,
+}
+import ./phrase { Piece }
 import ./script { Script }
-
-pub type Cue = say(Phrase) | pause(Seconds)
 
 // A listener hears the cues whose conditions hold for them, in order.
 pub data Step { when: Condition, cue: Cue }
 
 pub data NoListeners {}
 
-// A draft is played as its opening pauses, its phrase if it has one, and its closing pauses.
-type Part = opening | words | closing
-
 pub spec fn heard(steps: [Step], listener: [Int]) -> [Cue] {
   steps.filter(step => step.when.is_met(listener)).map(step => step.cue)
 }
-
-// What a listener should hear. They read their own passages in order, and at each of their cuts and
-// at the end, all that they've read since the last one is played.
-pub spec fn scripted(passages: [Passage], listener: [Int]) -> [Cue] {
-  until_last_cut(passages, listener) + cues_of(since_last_cut(passages, listener))
-}
-
-spec fn until_last_cut(passages: [Passage], listener: [Int]) -> [Cue] {
-  last = passages.last() else return []
-  earlier = passages[..passages.size - 1]
-  if last.when.is_met(listener) and last.content is :cut {
-    until_last_cut(earlier, listener) + cues_of(since_last_cut(earlier, listener))
-  } else {
-    until_last_cut(earlier, listener)
-  }
-}
-
-spec fn since_last_cut(passages: [Passage], listener: [Int]) -> [Piece] {
-  last = passages.last() else return []
-  draft = since_last_cut(passages[..passages.size - 1], listener)
-  if last.when.is_met(listener) { after_reading(draft, last) } else { draft }
-}
-
-spec fn after_reading(draft: [Piece], passage: Passage) -> [Piece] {
-  if passage.content is :say(pieces) { followed_by(draft, pieces) } else { [] }
-}
-
-// A space counts only after something that isn't one.
-spec fn followed_by(draft: [Piece], pieces: [Piece]) -> [Piece] {
-  last = pieces.last() else return draft
-  rest = followed_by(draft, pieces[..pieces.size - 1])
-  if last is :space and (rest.size == 0 or rest[rest.size - 1] is :space) {
-    rest
-  } else {
-    rest + [last]
-  }
-}
-
-spec fn cues_of(draft: [Piece]) -> [Cue] {
-  if draft.size > 1 << 48 { return [] }  // No list in a real run is that long.
-  part_of(draft, :opening) + part_of(draft, :words) + part_of(draft, :closing)
-}
-
-spec fn part_of(draft: List<Piece>, part: Part) -> [Cue] { cues_in(draft, part) else [] }
 
 proof fn heard_in_turn(first: [Step], second: [Step], listener: [Int]) {
   about heard(first + second, listener)
@@ -177,16 +131,6 @@ fn draft_after(draft: [Piece], passage: Passage) -> List<Piece> {
   }
 
   longer
-}
-
-// Returns none if the draft has no words to say.
-fn cues_in(draft: [Piece], part: Part) -> List<Cue>? {
-  stretch = Stretch.of(draft)
-  match part {
-    :opening => stretch.before.map(length => :pause(length))
-    :words => [:say(try stretch.phrase)]
-    :closing => stretch.after.map(length => :pause(length))
-  }
 }
 
 // The steps that play the drafts of those in `audience`. The opening pauses, the phrases and the

@@ -1,4 +1,5 @@
 import ./model { Sample, Sound }
+import ./phrase
 
 const header = """
   choice goal: sleep, focus

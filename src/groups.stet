@@ -35,6 +35,7 @@ pub spec fn is_in_none<T: Key + Copy>(
   every key: List<T> { not is_in(diagram, groups, key, listener) }
 }
 
+// Puts the audience in the group for `key`.
 pub fn add<T: Key + Copy>(
   edit diagram: Diagram,
   edit groups: Groups<T>,

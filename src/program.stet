@@ -1,7 +1,8 @@
 // Compiles a script into a recording list and a playback program.
 
 import ./conditions { Choice, Condition }
-import ./expand { Cue, Step }
+import ./expand { Step }
+import ./meaning { Cue }
 import ./phrase { Seconds }
 import ./recordings { RecordingList, Recordings }
 import ./script { Script }
@@ -35,6 +36,7 @@ spec fn makes(action: Action, recordings: Recordings, cue: Cue) -> Bool {
   }
 }
 
+// There is an instruction for each step, which makes its cue under its condition.
 spec fn follow(instructions: [Instruction], recordings: Recordings, steps: [Step]) -> Bool {
   instructions.size == steps.size and every at, each in instructions {
     each.when == steps[at].when and makes(each.action, recordings, steps[at].cue)
@@ -64,7 +66,7 @@ pub fn compile(script: Script, take existing: Recordings) -> Program {
         sound_like(
           actions_of(result.instructions, listener),
           result.recordings.needed,
-          expand.scripted(script.passages, listener),
+          meaning.scripted(script.passages, listener),
         )
       }
     }
