@@ -18,3 +18,20 @@
 4. Nothing is recorded twice: matching phrases share one recording, and an existing one is reused.
 5. Nothing is recorded that no possible listener would hear.
 6. A recording's name never stands for two different phrases.
+
+## Other rules that a user would notice
+- A new recording's name is its first words and a hash of its phrase, so it stays the same when the
+  script is edited. If an existing recording has that name for other words, it gets `-2`.
+- Tone marks match if each letter has the same tones in the same order. So `<a>x</a> <a>y</a>` matches
+  `<a>x y</a>`, but `<a><b>x</b></a>` doesn't match `<b><a>x</a></b>`.
+- Pauses in a row stay separate, and aren't added up. A pause is above 0 and in whole milliseconds.
+- A cut or a pause ends a word, even with no space beside it.
+- An accented letter is the same however it was typed. A recording's name is kept as it was typed.
+- A name has to be declared before it's used. `and`, `or`, `not`, `is` and `else` can't be names.
+- `and` binds more tightly than `or`.
+- A `#` that doesn't begin a line is an error unless it's escaped, so that no comment gets spoken and
+  no words get dropped.
+- Branches, tones and parentheses can nest 500 deep. Deeper is an error, and not a crash.
+- If the `--recorded` file lists a phrase twice, its first name is used. One name for two phrases is an
+  error, and so is a recording with a cut, or with a pause at either end.
+- Existing recordings that the script doesn't need aren't listed.
