@@ -1,7 +1,7 @@
+import ./conditions { Choice }
 import ./model { Sample, Sound }
 import ./phrase { Seconds }
 import ./recorded
-import ./samples
 import ./script
 
 // This reads a test as README.md says that an app should.
@@ -28,19 +28,25 @@ test "an app that has only the JSON plays what the model says" (seed: u64) {
   if sample.listeners().is_empty() { return }
 
   exported = json.parse(to_json(program.compile(script.parse(sample.source()), Map())))
+  choices = exported.at("choices").entries().map(member => {
+    Choice { name: member.name, options: member.value.items().map(option => option.text()) }
+  })
+
+  expect choices == sample.choices
+
   lines = exported.at("recordings")
     .items()
     .map(each => { "{each.at("name").text()}: {each.at("words").text()}" })
 
   studio = recorded.parse(lines.join("\n"))
-  for listener in samples.listeners() {
-    var answers = Map<Text, Text>(), heard = List<List<Sound>>()
-    for at, choice in samples.choices { answers[choice.name] = choice.options[listener[at]] }
-
+  listeners = sample.listeners()
+  for listener in sample.combinations() {
+    answers = sample.answers(listener)
     is_refused = exported.at("never").items().any(rule => passes(rule, answers))
-    expect is_refused == not sample.listeners().has(listener)
+    expect is_refused == not listeners.has(listener)
     if is_refused { continue }
 
+    var heard = List<List<Sound>>()
     for step in exported.at("steps").items() {
       if not passes(step.at("when"), answers) { continue }
       if step.at("play").opt_text() is some(name) {

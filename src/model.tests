@@ -1,90 +1,91 @@
-// Random scripts, and a slow, plain reading of what each of them says to one listener. It uses
-// neither the parser nor the compiler.
+// A slow, plain reading of what a script says to one listener. It calls none of the program's code.
+// draw.tests makes its scripts, and typist.tests writes them out.
 
-import random
-import ./conditions { Condition }
+import ./conditions { Choice }
+import ./draw
 import ./phrase { Phrase, Seconds }
-import ./samples
+import ./typist
 
-type Node =
+// Choices, options and words are known by their positions.
+pub type Rule =
+  | is_one_of(choice: Int, options: List<Int>)
+  | is_none_of(choice: Int, options: List<Int>)
+  | opposite(Rule)
+  | all(List<Rule>)
+  | any(List<Rule>)
+
+pub type Node =
   | text(Text)
   | pause(Seconds)
   | cut
-  | time  // {time}
-  | aim   // {aim}, which is declared in `header`
+  | option(choice: Int)
+  | word(Int)
   | tone(Text, List<Node>)
-  | branches(List<(Condition, List<Node>)>, otherwise: List<Node>)
+  | branches(List<(Rule, List<Node>)>, otherwise: List<Node>)
 
-pub type Sample { impossible: List<Condition>, nodes: List<Node> }
+// An `else` row has no options, and comes last.
+pub data Row { options: List<Int>?, nodes: List<Node> }
+pub data Word { name: Text, choice: Int, rows: List<Row> }
+
+pub data Sample {
+  choices: List<Choice> = [],
+  tones: List<Text> = [],
+  words: List<Word> = [],
+  impossible: List<Rule> = [],
+  nodes: List<Node> = [],
+}
 
 // A word is a list of letters, each with its tones.
 pub type Sound = word(List<(Char, List<Text>)>) | pause(Seconds)
 
-const header = """
-  choice goal: sleep, focus, calm, energy
-  choice level: new, expert
-  choice time: morning, noon, evening
-  tones: soft, slow
-  word aim by goal
-    sleep: <slow>a</slow>
-    focus/calm: a | b
-    else:
-  """
+pub fn Sample.new(seed: u64) -> Sample { draw.sample(seed) }
 
-pub fn Sample.new(seed: u64) -> Sample {
-  var rng = random.new(seed)
-  impossible = List.filled_by(rng.below(3), _ => {
-    Condition.all_of([samples.condition(edit rng, 1), samples.condition(edit rng, 0)])
-  })
+pub fn Sample.source(self) -> Text { typist.source(self) }
 
-  Sample { impossible, nodes: random_nodes(edit rng, 3) }
+pub fn Rule.fits(self, listener: [Int]) -> Bool {
+  match self {
+    :is_one_of(choice, options) => options.any(option => option == listener[choice])
+    :is_none_of(choice, options) => options.all(option => option != listener[choice])
+    :opposite(inner) => not inner.fits(listener)
+    :all(parts) => parts.all(part => part.fits(listener))
+    :any(parts) => parts.any(part => part.fits(listener))
+  }
 }
 
-fn random_nodes(edit rng: random.Rng, depth: Int) -> List<Node> {
-  List.filled_by(rng.below(3 + 2 * depth), _ => match rng.below(if depth == 0 { 9 } else { 13 }) {
-    0..=3 => Node.text(["a", "b ", " a b", " ", "\n", "noon", "é."][rng.below(7)])
-    4 => Node.pause(Seconds.units(500 + 500 * rng.below(2)))
-    5 | 6 => Node.cut
-    7 => Node.time
-    8 => Node.aim
-    9 => Node.tone(["soft", "slow"][rng.below(2)], random_nodes(edit rng, depth - 1))
-    else => {
-      branches = List.filled_by(1 + rng.below(2), _ => {
-        (samples.condition(edit rng, 1), random_nodes(edit rng, depth - 1))
-      })
+// Each way to answer the choices, whether or not it's ruled out.
+pub fn Sample.combinations(self) -> List<List<Int>> {
+  var found: List<List<Int>> = [[]]
+  for choice in @choices {
+    found = found.flat_map(start => List.filled_by(choice.options.size, option => start + [option]))
+  }
 
-      Node.branches(branches, random_nodes(edit rng, depth - 1))
-    }
-  })
-}
-
-pub fn Sample.source(self) -> Text {
-  rules = @impossible.map(rule => "never {rule.written(samples.choices)}\n").join("")
-  "{header}\n{rules}script\n{source_of(@nodes)}"
-}
-
-fn source_of(nodes: [Node]) -> Text {
-  nodes
-    .map(node => match node {
-      :text(text) => copy text
-      :pause(length) => "[pause {length}s]"
-      :cut => "|"
-      :time => `{time}`
-      :aim => `{aim}`
-      :tone(tone, inner) => "<{tone}>{source_of(inner)}</{tone}>"
-      :branches(branches, otherwise) => {
-        ifs = branches.map(
-          ((when, inner)) => "if {when.written(samples.choices)}]{source_of(inner)}"
-        )
-        "[{ifs.join("[else ")}[else]{source_of(otherwise)}[end]"
-      }
-    })
-    .join("")
+  found
 }
 
 pub fn Sample.listeners(self) -> List<List<Int>> {
-  samples.listeners().filter(listener => not @impossible.any(rule => rule.holds(listener)))
+  @combinations().filter(listener => not @impossible.any(rule => rule.fits(listener)))
 }
+
+// The name of the listener's option, by the name of each choice.
+pub fn Sample.answers(self, listener: [Int]) -> Map<Text, Text> {
+  var answers = Map<Text, Text>()
+  for at, choice in @choices { answers[choice.name] = choice.options[listener[at]] }
+  answers
+}
+
+// The listener's row, without the spaces at its ends.
+fn Word.row_for(self, listener: [Int]) -> List<Node> {
+  row = @rows.first_where(each => each.options is not some(listed) or listed.has(listener[@choice]))
+    else panic("the rows cover every option")
+  start = row.nodes.find_where(node => not node.is_space()) else return []
+  end = row.nodes.find_last_where(node => not node.is_space()) else return []
+  var nodes = copy row.nodes[start..end + 1]
+  if edit nodes.first() is some(:text(text)) { text = text.trim_start() }
+  if edit nodes.last() is some(:text(text)) { text = text.trim_end() }
+  nodes
+}
+
+fn Node.is_space(self) -> Bool { self is :text(text) and text.is_blank() }
 
 // Writes down what it hears.
 type Ear { stretches: List<List<Sound>> = [[]], is_in_word: Bool = false }
@@ -106,7 +107,7 @@ fn Ear.wait(edit self, length: Seconds) {
   @is_in_word = false
 }
 
-fn Ear.follow(edit self, nodes: [Node], listener: [Int], tones: [Text]) {
+fn Ear.follow(edit self, sample: Sample, nodes: [Node], listener: [Int], tones: [Text]) {
   for node in nodes {
     match node {
       :text(text) => @hear(text, tones)
@@ -115,16 +116,12 @@ fn Ear.follow(edit self, nodes: [Node], listener: [Int], tones: [Text]) {
         @stretches.push([])
         @is_in_word = false
       }
-      :time => @hear(["morning", "noon", "evening"][listener[2]], tones)
-      :aim => match listener[0] {
-        0 => @hear("a", tones + ["slow"])
-        1 | 2 => @follow([:text("a"), :cut, :text("b")], listener, tones)
-        else => {}
-      }
-      :tone(tone, inner) => @follow(inner, listener, tones + [tone])
+      :option(choice) => @hear(sample.choices[choice].options[listener[choice]], tones)
+      :word(word) => @follow(sample, sample.words[word].row_for(listener), listener, tones)
+      :tone(tone, inner) => @follow(sample, inner, listener, tones + [tone])
       :branches(branches, otherwise) => {
-        taken = branches.first_where(((when, _)) => when.holds(listener))
-        @follow(if taken is some(branch) { branch.1 } else { otherwise }, listener, tones)
+        taken = branches.first_where(((when, _)) => when.fits(listener))
+        @follow(sample, if taken is some(branch) { branch.1 } else { otherwise }, listener, tones)
       }
     }
   }
@@ -133,7 +130,7 @@ fn Ear.follow(edit self, nodes: [Node], listener: [Int], tones: [Text]) {
 // What a perfect player would play: each item is one silence, or the sounds of one recording.
 pub fn Sample.playback(self, listener: [Int]) -> List<List<Sound>> {
   var ear = Ear {}, played = List<List<Sound>>()
-  ear.follow(@nodes, listener, [])
+  ear.follow(self, @nodes, listener, [])
   for sounds in ear.stretches {
     for at, sound in sounds {
       is_inside = sounds[..at].any(s => s is :word(_)) and sounds[at..].any(s => s is :word(_))
