@@ -12,8 +12,25 @@ const tones: List<Text> = ["soft", "slow", "softer", "posé"]
 
 const texts: List<Text> = ["a", "b ", " a b", " ", "\n", "noon", "é."]
 
+const rare_texts: List<Text> = [
+  "[end]",
+  `{a}`,
+  "</soft>",
+  "a|b",
+  "\n#a",
+  `\`,
+  `\ `,
+  "A",
+  "1",
+  ".",
+  "a: \"b\"",
+  "ệ",
+  "한",
+]
+
 pub fn sample(seed: u64) -> Sample {
-  var rng = random.new(seed), drawn = Sample {}
+  var rng = random.new(seed)
+  var drawn = Sample { layout_seed: u64(rng.below(1_000_000)) }
   var unused = some_of(edit rng, names, names.size)
   drawn.tones = some_of(edit rng, tones, rng.below(4))
   for _ in 0..one_of(edit rng, [0, 1, 2, 2, 3, 3, 3, 3, 3, 4]) {
@@ -82,6 +99,7 @@ fn nodes(edit rng: Rng, declared: Sample, depth: Int) -> List<Node> {
 
 fn node(edit rng: Rng, declared: Sample, depth: Int) -> Node {
   match rng.below(if depth == 0 { 9 } else { 14 }) {
+    3 => :text(one_of(edit rng, rare_texts))
     4 => :pause(Seconds.units(one_of(edit rng, [500, 500, 1_000, 1_000, 1, 10_000])))
     5 | 6 => :cut
     7 if not declared.choices.is_empty() => :option(rng.below(declared.choices.size))

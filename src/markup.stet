@@ -171,7 +171,7 @@ fn read_toned(edit input: Scanner, scope: Scope, extent: Extent, at: Size) -> Li
   var passages = read_block(edit input, scope, extent)
   closing = "</{tone.text}>"
   if has_ended(input, extent) { fail input.error_at(at, "this tone has no {closing}") }
-  if not input.eat(closing) { fail input.error("expected {closing}") }
+  if not eat_closing_tone(edit input, tone.text) { fail input.error("expected {closing}") }
 
   for edit passage in passages {
     :say(pieces) = edit passage.content else continue
@@ -181,6 +181,16 @@ fn read_toned(edit input: Scanner, scope: Scope, extent: Extent, at: Size) -> Li
   }
 
   passages
+}
+
+fn eat_closing_tone(edit input: Scanner, tone: Str) -> Bool {
+  var ahead = input
+  if not (ahead.eat("</") and source.eat_name(edit ahead) == tone and ahead.eat(">")) {
+    return false
+  }
+
+  input = ahead
+  true
 }
 
 // Reads from after an opening brace through the closing one.

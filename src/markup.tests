@@ -4,7 +4,7 @@ import ./phrase { Stretch }
 fn parse(text: Str, extent: Extent = :rest_of_file) -> List<Passage> {
   var input = scan.new(text)
   choices: List<Choice> = [Choice { name: "goal", options: ["sleep", "focus", "calm"] }]
-  read(edit input, Scope { choices, tones: some(["soft", "slow"]) }, extent)
+  read(edit input, Scope { choices, tones: some(["soft", "slow", "pos\u{e9}"]) }, extent)
 }
 
 // What the listener with this goal is told, with each cut shown as a word.
@@ -24,6 +24,7 @@ expect told("In[pause 1.50s]out") == "In [pause 1.5s] out"
 expect told(`\[1\] a\|b \\`) == `\[1\] a\|b \\`
 expect told("<soft>a</soft> <soft>b <slow>c</slow></soft>") == "<soft>a b <slow>c</slow></soft>"
 expect told("<soft>a | b</soft>") == "<soft>a</soft> / <soft>b</soft>"
+expect told("<pose\u{301}>a</pose\u{301}>") == "<pos\u{e9}>a</pos\u{e9}>"
 expect parse("a\n[oops", :rest_of_line).size == 1
 
 test "the first branch that fits is taken" {

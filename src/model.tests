@@ -33,6 +33,7 @@ pub data Sample {
   words: List<Word> = [],
   impossible: List<Rule> = [],
   nodes: List<Node> = [],
+  layout_seed: u64,  // This decides how it's typed, and not what it means.
 }
 
 // A word is a list of letters, each with its tones.

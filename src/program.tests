@@ -35,3 +35,13 @@ fn phrases_heard(sample: Sample) -> Set<List<Sound>> {
   played = sample.listeners().flat_map(listener => sample.playback(listener))
   Set.of(played.filter(sounds => sounds[0] is :word(_)))
 }
+
+test "how a script is typed changes no recording, name or instruction" (seed: u64, other: u64) {
+  sample = Sample.new(seed)
+  if sample.listeners().is_empty() { return }
+
+  first = compile(script.parse(sample.source()), Map())
+  second = compile(script.parse(Sample { ..sample, layout_seed: other }.source()), Map())
+  expect first.recordings.needed == second.recordings.needed
+  expect first.instructions == second.instructions
+}

@@ -51,11 +51,14 @@ pub fn eat_keyword(edit input: Scanner, keyword: Str) -> Bool {
 // A name, and where it starts, so that a message can point at it.
 pub data Name { text: Text, at: Size }
 
+// The result is the same however the name's accents were typed, and empty if no name comes next.
+pub fn eat_name(edit input: Scanner) -> Text { unicode.nfc(input.eat_chars_while(is_name_char)) }
+
 // `what` says what was expected, as in "a choice".
 pub fn read_name(edit input: Scanner, what: Str) -> Name {
   skip_blanks(edit input)
   at = input.offset()
-  text = unicode.nfc(input.eat_chars_while(is_name_char))
+  text = eat_name(edit input)
   if text.is_empty() or ["and", "or", "not", "is", "else"].has(text) {
     fail input.error_at(at, "expected {what}")
   }

@@ -1,36 +1,91 @@
-// Types out one of the model's scripts, as README.md says that a writer should.
+// Types out one of the model's scripts. Wherever README.md or NOTES.md allows several ways to type
+// the same thing, it picks one at random.
 
+import random { Rng }
+import unicode
+import ./draw
 import ./model { Node, Rule, Sample, Word }
+import ./phrase { Seconds }
 
-type Typist { sample: Sample, out: Text = "", is_in_row: Bool = false }
+type Typist { sample: Sample, rng: Rng, out: Text = "", is_in_row: Bool = false }
 
 pub fn source(sample: Sample) -> Text {
-  var typist = Typist { sample }
+  var typist = Typist { sample, rng: random.new(sample.layout_seed) }
+  typist.add_any(["", "", "\u{feff}", "# never\n", "\u{feff}# A welcome\n\n"])
   typist.declarations()
   typist.nodes(sample.nodes)
+  typist.add_any(["", "\n", "\n# The end"])
   typist.out
 }
 
-fn Typist.add(edit self, text: Str) { @out.add(text) }
+// Each accented letter is typed as one character, or as a letter and then its accents.
+fn Typist.add(edit self, text: Str) {
+  for char in text.chars {
+    is_split = unicode.is_letter(char) and @rng.below(2) == 0
+    @out.add(if is_split { unicode.nfd("{char}") } else { "{char}" })
+  }
+}
+
+fn Typist.add_any(edit self, spellings: [Text]) { @out.add(draw.one_of(edit @rng, spellings)) }
+
+fn Typist.blank(edit self) { @add_any(["", "", " ", " \t"]) }
+
+fn Typist.new_line(edit self) {
+  @add_any(["\n", "\n", "\r\n", " \n", "\n\n", "\n# a | [end] \\\n", "\n \t#<b\r\n"])
+}
+
+fn Typist.names(edit self, names: [Text], separator: Str) {
+  for at, name in names {
+    if at > 0 { @add(separator) }
+    @blank()
+    @add(name)
+    @blank()
+  }
+}
+
+fn Typist.options(edit self, choice: Int, options: [Int]) {
+  @names(options.map(option => @sample.choices[choice].options[option]), "/")
+}
 
 fn Typist.declarations(edit self) {
   sample = @sample
-  for choice in sample.choices { @add("choice {choice.name}: {choice.options.join(", ")}\n") }
-  if not sample.tones.is_empty() { @add("tones: {sample.tones.join(", ")}\n") }
+  early_tones = @rng.below(sample.tones.size + 1)
+  @declare("tones", sample.tones[..early_tones])
+  for choice in sample.choices { @declare("choice {choice.name}", choice.options) }
+  @declare("tones", sample.tones[early_tones..])
+
+  early_rules = @rng.below(sample.impossible.size + 1)
+  for rule in sample.impossible[..early_rules] { @rule_out(rule) }
   for word in sample.words { @word(word) }
-  for rule in sample.impossible { @add("never {@spelled(rule)}\n") }
-  @add("script\n")
+  for rule in sample.impossible[early_rules..] { @rule_out(rule) }
+  @add("script")
+  @new_line()
+}
+
+fn Typist.declare(edit self, what: Str, names: [Text]) {
+  if names.is_empty() { return }
+  @add("{what}:")
+  @names(names, ",")
+  @new_line()
+}
+
+fn Typist.rule_out(edit self, rule: Rule) {
+  @add("never ")
+  @rule(rule)
+  @new_line()
 }
 
 fn Typist.word(edit self, word: Word) {
-  @add("word {word.name} by {@sample.choices[word.choice].name}\n")
+  @add("word {word.name} by {@sample.choices[word.choice].name}")
+  @new_line()
   @is_in_row = true
   for row in word.rows {
-    @add(
-      if row.options is some(listed) { "  {@listed(word.choice, listed)}: " } else { "  else: " }
-    )
+    @add_any([" ", "  ", "\t"])
+    if row.options is some(listed) { @options(word.choice, listed) } else { @add("else") }
+    @add(":")
+    @blank()
     @nodes(row.nodes)
-    @add("\n")
+    @new_line()
   }
 
   @is_in_row = false
@@ -39,8 +94,8 @@ fn Typist.word(edit self, word: Word) {
 fn Typist.nodes(edit self, nodes: [Node]) {
   for node in nodes {
     match node {
-      :text(text) => @add(if @is_in_row { text.replace("\n", " ") } else { text })
-      :pause(length) => @add("[pause {length}s]")
+      :text(text) => @text(text)
+      :pause(length) => @pause(length)
       :cut => @add("|")
       :option(choice) => @add("\{{@sample.choices[choice].name}}")
       :word(word) => @add("\{{@sample.words[word].name}}")
@@ -54,33 +109,63 @@ fn Typist.nodes(edit self, nodes: [Node]) {
   }
 }
 
+fn Typist.text(edit self, text: Str) {
+  for char in text.chars {
+    match char {
+      ' ' | '\n' if @is_in_row => @add_any([" ", "\t "])
+      ' ' => @add_any([" ", " ", "  ", "\t", "\u{a0}"])
+      '\n' => @new_line()
+      '[' | ']' | '{' | '}' | '<' | '>' | '|' | '#' | '\\' => @add("\\{char}")
+      else => @add("{char}")
+    }
+  }
+}
+
+fn Typist.pause(edit self, length: Seconds) {
+  @add("[pause ")
+  @add_any([length.text(), length.text().without_trailing_zeros()])
+  @add("s]")
+}
+
 fn Typist.branches(edit self, branches: [(Rule, List<Node>)], otherwise: [Node]) {
   for at, (rule, inner) in branches {
-    @add("[{if at == 0 { "if" } else { "else if" }} {@spelled(rule)}]")
+    @add(if at == 0 { "[if " } else { "[else if " })
+    @rule(rule)
+    @add("]")
     @nodes(inner)
   }
 
-  if not otherwise.is_empty() or branches.size > 1 { @add("[else]") }
+  if not otherwise.is_empty() or @rng.below(2) == 0 { @add("[else]") }
   @nodes(otherwise)
   @add("[end]")
 }
 
-// It has no parentheses around an `and` that's inside an `or`, since `and` binds more tightly.
-fn Typist.spelled(self, rule: Rule) -> Text {
+// An `and` that's inside an `or` needs no parentheses, since `and` binds more tightly.
+fn Typist.rule(edit self, rule: Rule) {
   match rule {
-    :is_one_of(choice, options) => "{@sample.choices[choice].name} is {@listed(choice, options)}"
-    :is_none_of(choice, options) =>
-      "{@sample.choices[choice].name} is not {@listed(choice, options)}"
-    :opposite(inner) => "not {@enclosed(inner)}"
-    :all(parts) => parts.map(part => @enclosed(part)).join(" and ")
-    :any(parts) => parts.map(part => @spelled(part)).join(" or ")
+    :is_one_of(choice, options) | :is_none_of(choice, options) => {
+      @add("{@sample.choices[choice].name} is ")
+      if rule is :is_none_of(_, _) { @add("not ") }
+      @options(choice, options)
+    }
+    :opposite(inner) => {
+      @add("not ")
+      @part(inner, needs_parentheses: inner is :all(_) | :any(_))
+    }
+    :all(parts) => for at, part in parts {
+      if at > 0 { @add(" and ") }
+      @part(part, needs_parentheses: part is :any(_))
+    }
+    :any(parts) => for at, part in parts {
+      if at > 0 { @add(" or ") }
+      @part(part, needs_parentheses: false)
+    }
   }
 }
 
-fn Typist.enclosed(self, rule: Rule) -> Text {
-  if rule is :all(_) | :any(_) { "({@spelled(rule)})" } else { @spelled(rule) }
-}
-
-fn Typist.listed(self, choice: Int, options: [Int]) -> Text {
-  options.map(option => @sample.choices[choice].options[option]).join("/")
+fn Typist.part(edit self, rule: Rule, needs_parentheses: Bool) {
+  if not needs_parentheses and @rng.below(4) > 0 { return @rule(rule) }
+  @add("(")
+  @rule(rule)
+  @add(")")
 }
