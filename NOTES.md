@@ -26,7 +26,8 @@
   `<a>x y</a>`, but `<a><b>x</b></a>` doesn't match `<b><a>x</a></b>`.
 - Pauses in a row stay separate, and aren't added up. A pause is above 0 and in whole milliseconds.
 - A cut or a pause ends a word, even with no space beside it.
-- An accented letter is the same however it was typed. A recording's name is kept as it was typed.
+- An accented letter is the same however it was typed, even with a branch's or a substitution's mark
+  between the letter and its accent. A recording's name is kept as it was typed.
 - A name has to be declared before it's used. `and`, `or`, `not`, `is` and `else` can't be names.
 - `and` binds more tightly than `or`.
 - A `#` that doesn't begin a line is an error unless it's escaped, so that no comment gets spoken and

@@ -12,6 +12,9 @@ const tones: List<Text> = ["soft", "slow", "softer", "posé"]
 
 const texts: List<Text> = ["a", "b ", " a b", " ", "\n", "noon", "é."]
 
+// Each of these combines with the end of some other text, if the two touch.
+const accents: List<Text> = ["\u{301}", "\u{301}", "\u{323}", "\u{316}"]
+
 const rare_texts: List<Text> = [
   "[end]",
   `{a}`,
@@ -24,6 +27,7 @@ const rare_texts: List<Text> = [
   "1",
   ".",
   "a: \"b\"",
+  "á",
   "ệ",
   "한",
 ]
@@ -99,6 +103,7 @@ fn nodes(edit rng: Rng, declared: Sample, depth: Int) -> List<Node> {
 
 fn node(edit rng: Rng, declared: Sample, depth: Int) -> Node {
   match rng.below(if depth == 0 { 9 } else { 14 }) {
+    2 if rng.below(2) == 0 => :text(one_of(edit rng, accents))
     3 => :text(one_of(edit rng, rare_texts))
     4 => :pause(Seconds.units(one_of(edit rng, [500, 500, 1_000, 1_000, 1, 10_000])))
     5 | 6 => :cut

@@ -7,6 +7,7 @@
 import ./audiences { Audience, Diagram }
 import ./conditions { Choice, Condition }
 import ./describe
+import ./drafting
 import ./groups { Groups, add, are_known, is_in, is_in_none, is_only_in }
 import ./markup { Passage }
 import ./meaning {
@@ -124,12 +125,7 @@ fn draft_after(draft: [Piece], passage: Passage) -> List<Piece> {
 
   :say(pieces) = passage.content else return []
   var longer = copy draft
-  for piece in pieces {
-    // Spaces that part nothing are left out, or each way of laying out a script would be a draft.
-    if piece is :space and (longer.is_empty() or longer.last() is some(:space)) { continue }
-    longer.push(piece)
-  }
-
+  drafting.extend(edit longer, pieces)
   longer
 }
 

@@ -46,12 +46,14 @@ pub spec fn after_reading(draft: [Piece], passage: Passage) -> [Piece] {
   if passage.content is :say(pieces) { followed_by(draft, pieces) } else { [] }
 }
 
-// A space counts only after something that isn't one.
-spec fn followed_by(draft: [Piece], pieces: [Piece]) -> [Piece] {
+// A space counts only after something that isn't one, and an accent joins the letter it touches.
+pub spec fn followed_by(draft: [Piece], pieces: [Piece]) -> [Piece] {
   last = pieces.last() else return draft
   rest = followed_by(draft, pieces[..pieces.size - 1])
   if last is :space and (rest.size == 0 or rest[rest.size - 1] is :space) {
     rest
+  } else if rest.last() is some(previous) and phrase.recomposed(previous, last) is some(whole) {
+    rest.with_item_at(rest.size - 1, :text(whole))
   } else {
     rest + [last]
   }

@@ -1,6 +1,7 @@
 // A slow, plain reading of what a script says to one listener. It calls none of the program's code.
 // draw.tests makes its scripts, and typist.tests writes them out.
 
+import unicode
 import ./conditions { Choice }
 import ./draw
 import ./phrase { Phrase, Seconds }
@@ -36,8 +37,8 @@ pub data Sample {
   layout_seed: u64,  // This decides how it's typed, and not what it means.
 }
 
-// A word is a list of letters, each with its tones.
-pub type Sound = word(List<(Char, List<Text>)>) | pause(Seconds)
+// A word has a part for each change of tones. Its accents are kept apart from their letters (NFD).
+pub type Sound = word(List<(Text, List<Text>)>) | pause(Seconds)
 
 pub fn Sample.new(seed: u64) -> Sample { draw.sample(seed) }
 
@@ -96,7 +97,11 @@ fn Ear.hear(edit self, text: Str, tones: [Text]) {
   for char in text.chars {
     if not char.is_space() {
       if not @is_in_word { sounds.push(:word([])) }
-      if edit sounds.last() is some(:word(letters)) { letters.push((char, copy tones)) }
+      if edit sounds.last() is some(:word(parts)) {
+        if parts.last() is not some(last) or last.1 != tones { parts.push(("", copy tones)) }
+        edit letters = parts[parts.size - 1].0
+        letters = unicode.nfd("{letters}{char}")
+      }
     }
 
     @is_in_word = not char.is_space()

@@ -1,5 +1,7 @@
 // What is said between two cuts, and when two such things are the same phrase.
 
+import unicode
+
 pub type Seconds = Decimal(3)
 
 // Some text with no space in it, or in a Phrase several words. The outermost tone is first.
@@ -19,6 +21,24 @@ pub data Stretch { before: List<Seconds>, phrase: Phrase?, after: List<Seconds> 
 const marks = ascii_set(`[]{}<>|#\`)
 
 pub fn is_mark(char: Char) -> Bool { u8.of(Int(char)) is some(byte) and marks.has(byte) }
+
+// A letter and its accent may come in two pieces, with a mark such as `[if …]` between them. If
+// these two could be that, this returns them as they'd be had they been typed together.
+pub fn recomposed(first: Piece, second: Piece) -> Run? {
+  claim if result is some(whole) {
+    first is :text(a)
+      and second is :text(b)
+      and not b.text.is_ascii()
+      and whole.tones == a.tones
+      and whole.tones == b.tones
+      and whole.text == unicode.nfc(a.text + b.text)
+  }
+
+  :text(start) = first else return none
+  :text(rest) = second else return none
+  if rest.text.is_ascii() or start.tones != rest.tones { return none }
+  Run { text: unicode.nfc(start.text + rest.text), tones: start.tones }
+}
 
 // One byte of a word with its tones, or a pause.
 spec type Sound = letter(u8, List<Text>) | silence(Seconds)

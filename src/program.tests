@@ -1,4 +1,5 @@
 import ./model { Sample, Sound }
+import ./recorded
 
 // Compiles the sample where another one has been recorded. They often have phrases in common.
 fn compile_after(sample: Sample, earlier: Sample) -> Program {
@@ -44,4 +45,17 @@ test "how a script is typed changes no recording, name or instruction" (seed: u6
   second = compile(script.parse(Sample { ..sample, layout_seed: other }.source()), Map())
   expect first.recordings.needed == second.recordings.needed
   expect first.instructions == second.instructions
+}
+
+test "a letter is recorded once, even if a mark comes between it and its accent" {
+  (whole, start, accent) = each(
+    ("caf\u{e9}", "cafe", "\u{301}"),
+    ("\u{304c}", "\u{304b}", "\u{3099}"),
+    ("\u{646}\u{651}\u{64e}", "\u{646}\u{651}", "\u{64e}"),  // Unicode reorders these two accents.
+  )
+
+  parsed = script.parse("choice a: x\nscript\n{whole} | {start}[if a is x]{accent}[end]")
+  todo = compile(parsed, Map()).recordings.to_record()
+  expect todo.size == 1
+  expect compile(parsed, recorded.parse(recorded.written(todo))).recordings.to_record().is_empty()
 }

@@ -2,6 +2,7 @@
 // each.
 
 import scan { Scanner }
+import ./drafting
 import ./markup { Scope }
 import ./phrase { Phrase, Piece, Stretch }
 import ./recordings { Recordings }
@@ -33,7 +34,7 @@ fn read_phrase(edit input: Scanner) -> Phrase {
   // Other scripts may share the file, so it can have tones that this one doesn't declare.
   for passage in markup.read(edit input, Scope { tones: none }, :rest_of_line) {
     :say(said) = passage.content else fail input.error_at(passage.at, "a recording has no cuts")
-    pieces.extend(said)
+    drafting.extend(edit pieces, said)
   }
 
   stretch = Stretch.of(pieces)

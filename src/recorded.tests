@@ -12,6 +12,7 @@ expect written(parse("")) == ""
 
 // The words are put in one form, but the name has to stay that of the file.
 expect written(parse("cafe\u{301}.wav: cafe\u{301}")) == "\ncafe\u{301}.wav: caf\u{e9}\n"
+expect parse("a: <low>e</low><low>\u{301}</low>") == parse("a: <low>\u{e9}</low>")
 
 test "what's written is read back as the same recordings" (seed: u64) {
   parsed = script.parse(Sample.new(seed).source())
