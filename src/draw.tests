@@ -2,7 +2,7 @@
 
 import random { Rng }
 import ./conditions { Choice }
-import ./model { Node, Row, Rule, Sample, Word }
+import ./model { Node, Row, Rule, Sample, Studio, Word }
 import ./phrase { Seconds }
 
 // Some of these begin with a keyword, or are one that may also be a name.
@@ -54,6 +54,23 @@ pub fn sample(seed: u64) -> Sample {
 
   drawn.nodes = nodes(edit rng, drawn, 3)
   drawn
+}
+
+// Has some of the sample's phrases, a few of them twice, and others in just the wrong tone.
+pub fn studio(seed: u64, drawn: Sample) -> Studio {
+  var rng = random.new(seed), takes = Studio()
+  for said in drawn.phrases() {
+    for _ in 0..rng.below(3) {
+      var sounds = said
+      if rng.below(3) == 0 and edit sounds[0] is :word(parts) {
+        for edit part in parts { part.1.insert(0, "loud") }
+      }
+
+      takes["take {takes.size}.wav"] = sounds
+    }
+  }
+
+  takes
 }
 
 pub fn one_of<T: Copy>(edit rng: Rng, items: [T]) -> T { items[rng.below(items.size)] }

@@ -1,8 +1,10 @@
 import ./conditions { Choice }
+import ./draw
 import ./model { Sample, Sound }
 import ./phrase { Seconds }
 import ./recorded
 import ./script
+import ./typist
 
 // This reads a test as README.md says that an app should.
 fn passes(test: json.Node, answers: Map<Text, Text>) -> Bool {
@@ -27,18 +29,27 @@ test "an app that has only the JSON plays what the model says" (seed: u64) {
   sample = Sample.new(seed)
   if sample.listeners().is_empty() { return }
 
-  exported = json.parse(to_json(program.compile(script.parse(sample.source()), Map())))
+  var studio = draw.studio(seed, sample)
+  existing = recorded.parse(typist.recorded_file(sample, studio))
+  exported = json.parse(to_json(program.compile(script.parse(sample.source()), existing)))
   choices = exported.at("choices").entries().map(member => {
     Choice { name: member.name, options: member.value.items().map(option => option.text()) }
   })
 
   expect choices == sample.choices
 
-  lines = exported.at("recordings")
-    .items()
-    .map(each => { "{each.at("name").text()}: {each.at("words").text()}" })
+  expect exported.at("recordings").items().count() == sample.phrases().size
+  for recording in exported.at("recordings").items() {
+    name = recording.at("name").text()
+    said = model.narrated(recording.at("words").text())
+    if recording.at("reused").bool() {
+      expect studio.get(name) == said
+    } else {
+      expect not studio.has(name) and not studio.values().has(said)
+      studio[name] = said
+    }
+  }
 
-  studio = recorded.parse(lines.join("\n"))
   listeners = sample.listeners()
   for listener in sample.combinations() {
     answers = sample.answers(listener)
@@ -50,7 +61,7 @@ test "an app that has only the JSON plays what the model says" (seed: u64) {
     for step in exported.at("steps").items() {
       if not passes(step.at("when"), answers) { continue }
       if step.at("play").opt_text() is some(name) {
-        heard.push(model.sounds_of(studio[name]))
+        heard.push(studio[name])
       } else {
         heard.push([:pause(Seconds.units(step.at("pause_ms").int()))])
       }

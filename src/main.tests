@@ -1,5 +1,11 @@
 // These tests run the real main on a simulated machine.
+import random
+import unicode
 import server/scenarios { CommandResult, run_command, write_file }
+import ./draw
+import ./model { Sample, Sound, Studio }
+import ./printout { Line }
+import ./typist
 
 const small = """
   choice goal: sleep, focus
@@ -143,6 +149,122 @@ test "warnings go to standard error, and don't stop the command" with scenarios 
       stdout: "\ncdb4ee2a: .\n",
       stderr: "odd:5:13: warning: no listener can come to this\n"
         + "odd: warning: cdb4ee2a is just \".\". Is a cut misplaced?\n",
+    }
+  })
+}
+
+// Has a random script in the file "drawn", and some recordings for it in "have".
+fn with_drawn(seed: u64, scene: fn(Sample, Studio)) {
+  sample = Sample.new(seed)
+  studio = draw.studio(seed, sample)
+  with_tool(() => {
+    write_file("drawn", sample.source())
+    write_file("have", typist.recorded_file(sample, studio))
+    if sample.listeners().is_empty() {
+      expect run_command("compile drawn")
+        == failing(1, `drawn: the "never" lines rule out every listener`)
+    } else {
+      scene(sample, studio)
+    }
+  })
+}
+
+fn output_of(command: Str) -> Text {
+  ran = run_command("{command} --recorded have")
+  expect ran.exit_code == 0
+  ran.stdout
+}
+
+// The lines of the recording list with its heading, and of the playback program without.
+fn printed_parts() -> (List<Text>, List<Text>) {
+  output = output_of("compile drawn")
+  (list, some(playback)) = output.cut_text("\nPLAYBACK PROGRAM\n") else panic("it has both parts")
+  (list.lines().map(line => copy line), playback.lines().map(line => copy line))
+}
+
+// What the recordings say, if the narrator reads the list.
+fn narrated(list: [Text]) -> Studio {
+  Map.of(list[1..].map(text => Line.of(text)), line => (line.subject, model.narrated(line.rest)))
+}
+
+fn sounds_for(line: Line, studio: Studio) -> List<Sound> {
+  if line.verb == "play" { return studio[line.subject] }
+  expect line.verb == "pause"
+  [:pause(model.seconds(line.subject))]
+}
+
+test "the printed list and todo have each of the model's phrases once" (seed: u64) with scenarios {
+  with_drawn(seed, (sample, studio) => {
+    (list, _) = printed_parts()
+    phrases = sample.phrases()
+    expect list.size == 1 + phrases.size and Set.of(narrated(list).values()) == phrases
+
+    new_count = phrases.difference(Set.of(studio.values())).size
+    expect list[0] == "RECORDING LIST: {new_count} to record, {phrases.size - new_count} to reuse"
+
+    var todo = if new_count > 0 { "\n" } else { "" }
+    for text in list[1..] {
+      line = Line.of(text)
+      if studio.values().find(model.narrated(line.rest)) is some(at) {
+        expect line.verb == "reuse" and line.subject == studio.keys()[at]
+      } else {
+        expect line.verb == "record" and not studio.has(line.subject)
+        todo.add("{line.subject}: {line.rest}\n")
+      }
+    }
+
+    expect output_of("todo drawn") == todo
+
+    write_file("have", typist.recorded_file(sample, studio) + todo)
+    expect output_of("todo drawn") == ""
+  })
+}
+
+test "following the printed program plays what the model says" (seed: u64) with scenarios {
+  with_drawn(seed, (sample, _) => {
+    (list, lines) = printed_parts()
+    declared = sample.choices.map(choice => "choice {choice.name}: {choice.options.join(", ")}")
+    expect lines.starts_with(declared)
+
+    studio = narrated(list)
+    rules = lines.filter_map(line => line.strip_prefix("never "))
+    steps = lines[declared.size + rules.size..].map(line => Line.of(line))
+    expect steps.all(step => step.rest.is_empty() or step.rest.starts_with("if "))
+
+    listeners = sample.listeners()
+    for listener in sample.combinations() {
+      given = sample.answers(listener)
+      is_refused = rules.any(rule => printout.fits(rule, given))
+      expect is_refused == not listeners.has(listener)
+      if is_refused { continue }
+
+      taken = steps.filter(step => step.rest.is_empty() or printout.fits(step.rest[3..], given))
+      expect taken.map(step => sounds_for(step, studio)) == sample.playback(listener)
+    }
+  })
+}
+
+test "play prints what the model says, with the answers in any order" (seed: u64) with scenarios {
+  with_drawn(seed, (sample, _) => {
+    var rng = random.new(seed)
+    studio = narrated(printed_parts().0)
+    for listener in draw.some_of(edit rng, sample.combinations(), 3) {
+      given = sample.answers(listener).map((choice, option) => " {choice}={option}")
+      typed = draw.some_of(edit rng, given, given.size).join("")
+      command = "play drawn{if rng.below(2) == 0 { unicode.nfd(typed) } else { typed }}"
+      if not sample.listeners().has(listener) {
+        refusal = run_command(command)
+        expect refusal.exit_code == 2 and refusal.stdout == ""
+        expect refusal.stderr.cut_text("reclist: the script says: never ").1 is some(rule)
+          and printout.fits(rule, sample.answers(listener))
+        continue
+      }
+
+      lines = output_of(command).lines().map(line => Line.of(line))
+      expect lines.map(line => sounds_for(line, studio)) == sample.playback(listener)
+      for line in lines {
+        expect model.narrated(line.rest) == (studio.get(line.subject) else [])
+      }
     }
   })
 }

@@ -1,6 +1,7 @@
 // A slow, plain reading of what a script says to one listener. It calls none of the program's code.
 // draw.tests makes its scripts, and typist.tests writes them out.
 
+import scan
 import unicode
 import ./conditions { Choice }
 import ./draw
@@ -159,3 +160,43 @@ pub fn sounds_of(said: Phrase) -> List<Sound> {
 
   ear.stretches[0]
 }
+
+// What a narrator says on being handed these printed words.
+pub fn narrated(words: Str) -> List<Sound> {
+  var ear = Ear {}, tones = List<Text>(), input = scan.new(words)
+  while not input.is_at_end() {
+    if input.eat("</") {
+      if tones.pop() != read_until(edit input, '>') { panic("the innermost tone is closed first") }
+    } else if input.eat("<") {
+      tones.push(read_until(edit input, '>'))
+    } else if input.eat("[pause ") {
+      ear.wait(seconds(read_until(edit input, ']')))
+    } else {
+      _ = input.eat(`\`)
+      char = input.next() else panic("a backslash comes before a mark")
+      ear.hear("{char}", tones)
+    }
+  }
+
+  if not tones.is_empty() { panic("every tone is closed") }
+  ear.stretches[0]
+}
+
+fn read_until(edit input: scan.Scanner, end: Char) -> Text {
+  text: Text = input.eat_chars_while(char => char != end)
+  _ = input.next()
+  text
+}
+
+pub fn seconds(text: Str) -> Seconds {
+  Seconds.read(text.strip_suffix("s") else "") else panic("a time is a number and an s")
+}
+
+// The phrases that some possible listener hears.
+pub fn Sample.phrases(self) -> Set<List<Sound>> {
+  played = @listeners().flat_map(listener => @playback(listener))
+  Set.of(played.filter(sounds => sounds[0] is :word(_)))
+}
+
+// What each recording says, by its name.
+pub type Studio = Map<Text, List<Sound>>

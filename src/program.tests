@@ -28,13 +28,8 @@ test "the playback is the model's, and no recording is wasted" (seed: u64, earli
 
   new = list.to_record().values().map(said => model.sounds_of(said))
   expect Set.of(new).size == new.size
-  expect Set.of(new) == phrases_heard(sample).difference(phrases_heard(earlier))
-  expect list.needed.size == phrases_heard(sample).size
-}
-
-fn phrases_heard(sample: Sample) -> Set<List<Sound>> {
-  played = sample.listeners().flat_map(listener => sample.playback(listener))
-  Set.of(played.filter(sounds => sounds[0] is :word(_)))
+  expect Set.of(new) == sample.phrases().difference(earlier.phrases())
+  expect list.needed.size == sample.phrases().size
 }
 
 test "how a script is typed changes no recording, name or instruction" (seed: u64, other: u64) {

@@ -4,7 +4,7 @@
 import random { Rng }
 import unicode
 import ./draw
-import ./model { Node, Rule, Sample, Word }
+import ./model { Node, Rule, Sample, Studio, Word }
 import ./phrase { Seconds }
 
 type Typist { sample: Sample, rng: Rng, out: Text = "", is_in_row: Bool = false }
@@ -16,6 +16,28 @@ pub fn source(sample: Sample) -> Text {
   typist.nodes(sample.nodes)
   typist.add_any(["", "\n", "\n# The end"])
   typist.out
+}
+
+pub fn recorded_file(sample: Sample, studio: Studio) -> Text {
+  var typist = Typist { sample, rng: random.new(sample.layout_seed), is_in_row: true }
+  for name, sounds in studio {
+    typist.add("{name}:")
+    for sound in sounds {
+      typist.text(" ")
+      match sound {
+        :word(parts) => typist.nodes(parts.map(((text, tones)) => in_tones(text, tones)))
+        :pause(length) => typist.pause(length)
+      }
+    }
+
+    typist.new_line()
+  }
+
+  typist.out
+}
+
+fn in_tones(text: Str, tones: [Text]) -> Node {
+  if tones.is_empty() { :text(text) } else { :tone(tones[0], [in_tones(text, tones[1..])]) }
 }
 
 // Each accented letter is typed as one character, or as a letter and then its accents.
