@@ -150,6 +150,10 @@ test "warnings go to standard error, and don't stop the command" with scenarios 
       stderr: "odd:5:13: warning: no listener can come to this\n"
         + "odd: warning: cdb4ee2a is just \".\". Is a cut misplaced?\n",
     }
+
+    write_file("have", "hi: Hi\nstop: .")
+    expect run_command("todo odd --recorded have")
+      == CommandResult { stderr: "odd:5:13: warning: no listener can come to this\n" }
   })
 }
 

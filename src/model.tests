@@ -43,7 +43,7 @@ pub type Sound = word(List<(Text, List<Text>)>) | pause(Seconds)
 
 pub fn Sample.new(seed: u64) -> Sample { draw.sample(seed) }
 
-pub fn Sample.source(self) -> Text { typist.source(self) }
+pub fn Sample.source(self) -> Text { typist.script(self).text }
 
 pub fn Rule.fits(self, listener: [Int]) -> Bool {
   match self {
@@ -89,6 +89,18 @@ fn Word.row_for(self, listener: [Int]) -> List<Node> {
 }
 
 fn Node.is_space(self) -> Bool { self is :text(text) and text.is_blank() }
+
+// The nodes have nothing but spaces, in any branch or row.
+pub fn Sample.is_blank(self, nodes: [Node]) -> Bool {
+  nodes.all(node => match node {
+    :text(_) => node.is_space()
+    :pause(_) | :cut | :option(_) => false
+    :word(word) => @words[word].rows.all(row => @is_blank(row.nodes))
+    :tone(_, inner) => @is_blank(inner)
+    :branches(branches, otherwise) =>
+      branches.all(branch => @is_blank(branch.1)) and @is_blank(otherwise)
+  })
+}
 
 // Writes down what it hears.
 type Ear { stretches: List<List<Sound>> = [[]], is_in_word: Bool = false }

@@ -94,8 +94,8 @@ fn read_word(edit input: Scanner, edit scope: Scope) {
     source.skip_blanks(edit input)
     var row = markup.read(edit input, scope, :rest_of_line)
 
-    // An empty row still gets a passage, which shows that its listeners come to the word.
-    if row.is_empty() {
+    // Each of a row's listeners gets a passage, if only to show that they come to the word.
+    if not row.any(passage => passage.when == Condition.always()) {
       row.push(Passage { when: Condition.always(), content: :say([]), at })
     }
 

@@ -7,15 +7,28 @@ import ./draw
 import ./model { Node, Rule, Sample, Studio, Word }
 import ./phrase { Seconds }
 
-type Typist { sample: Sample, rng: Rng, out: Text = "", is_in_row: Bool = false }
+// Where a letter, a pause, a cut or a substitution that isn't blank was typed below `script`.
+pub data Spot { line: Int, column: Int, is_reached: Bool }
 
-pub fn source(sample: Sample) -> Text {
+pub data Typed { text: Text, spots: List<Spot> }
+
+type Typist {
+  sample: Sample,
+  rng: Rng,
+  out: Text = "",
+  is_in_row: Bool = false,
+  readers: List<List<Int>> = [],  // the listeners who come to what's being typed
+  spots: List<Spot> = [],
+}
+
+pub fn script(sample: Sample) -> Typed {
   var typist = Typist { sample, rng: random.new(sample.layout_seed) }
   typist.add_any(["", "", "\u{feff}", "# never\n", "\u{feff}# A welcome\n\n"])
   typist.declarations()
+  typist.readers = sample.listeners()
   typist.nodes(sample.nodes)
   typist.add_any(["", "\n", "\n# The end"])
-  typist.out
+  Typed { text: typist.out, spots: typist.spots }
 }
 
 pub fn recorded_file(sample: Sample, studio: Studio) -> Text {
@@ -113,8 +126,19 @@ fn Typist.word(edit self, word: Word) {
   @is_in_row = false
 }
 
+fn Typist.note_spot(edit self) {
+  if @is_in_row { return }
+  last_line = @out.cut_last('\n').1 else ""
+  column = last_line.char_count() + 1
+  @spots.push(Spot { line: @out.count("\n") + 1, column, is_reached: not @readers.is_empty() })
+}
+
 fn Typist.nodes(edit self, nodes: [Node]) {
   for node in nodes {
+    if node is :pause(_) | :cut | :option(_) | :word(_) and not @sample.is_blank([node]) {
+      @note_spot()
+    }
+
     match node {
       :text(text) => @text(text)
       :pause(length) => @pause(length)
@@ -133,6 +157,7 @@ fn Typist.nodes(edit self, nodes: [Node]) {
 
 fn Typist.text(edit self, text: Str) {
   for char in text.chars {
+    if not char.is_space() { @note_spot() }
     match char {
       ' ' | '\n' if @is_in_row => @add_any([" ", "\t "])
       ' ' => @add_any([" ", " ", "  ", "\t", "\u{a0}"])
@@ -150,15 +175,21 @@ fn Typist.pause(edit self, length: Seconds) {
 }
 
 fn Typist.branches(edit self, branches: [(Rule, List<Node>)], otherwise: [Node]) {
+  everyone = copy @readers
+  var left = copy everyone
   for at, (rule, inner) in branches {
     @add(if at == 0 { "[if " } else { "[else if " })
     @rule(rule)
     @add("]")
+    @readers = left.filter(listener => rule.fits(listener))
+    left.retain(listener => not rule.fits(listener))
     @nodes(inner)
   }
 
   if not otherwise.is_empty() or @rng.below(2) == 0 { @add("[else]") }
+  @readers = left
   @nodes(otherwise)
+  @readers = everyone
   @add("[end]")
 }
 
