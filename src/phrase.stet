@@ -1,11 +1,14 @@
 // What is said between two cuts, and when two such things are the same phrase.
 
 import unicode
+import ./sounds { Sound, letters, silences, sounds_in, sounds_of }
 
 pub type Seconds = Decimal(3)
 
+pub type Words = Text where it.size > 0 and it[0] != ' ' and it[it.size - 1] != ' '
+
 // Some text with no space in it, or in a Phrase several words. The outermost tone is first.
-pub data Run { text: Text, tones: List<Text> = [] }
+pub data Run { text: Words, tones: List<Text> = [] }
 
 // Two texts with nothing between them are parts of one word, as in `{name}'s`.
 pub type Piece = text(Run) | space | pause(Seconds)
@@ -40,31 +43,13 @@ pub fn recomposed(first: Piece, second: Piece) -> Run? {
   Run { text: unicode.nfc(start.text + rest.text), tones: start.tones }
 }
 
-// One byte of a word with its tones, or a pause.
-spec type Sound = letter(u8, List<Text>) | silence(Seconds)
-
-// All that the pieces hold, but for spaces.
-spec fn sounds(pieces: [Piece]) -> [Sound] { pieces.flat_map(piece => sounds_in(piece)) }
-
-spec fn sounds_in(piece: Piece) -> [Sound] {
-  match piece {
-    :text(run) => letters(run.text.bytes, run.tones)
-    :space => []
-    :pause(length) => [:silence(length)]
-  }
-}
-
-spec fn letters(text: [u8], tones: List<Text>) -> [Sound] {
-  text.filter(byte => byte != ' ').map(byte => Sound.letter(byte, tones))
-}
-
-spec fn silences(lengths: [Seconds]) -> [Sound] { lengths.map(length => Sound.silence(length)) }
+pub spec fn Phrase.sounds(self) -> [Sound] { sounds_of(@pieces) }
 
 pub fn Stretch.of(pieces: [Piece]) -> Stretch {
-  // No letter, tone or pause is lost, added or moved.
-  claim sounds(pieces)
+  // No letter, tone, pause or space between words is lost, added or moved.
+  claim sounds_of(pieces)
     == silences(result.before)
-      + (if result.phrase is some(said) { sounds(said.pieces) } else { [] })
+      + (if result.phrase is some(said) { said.sounds() } else { [] })
       + silences(result.after)
 
   first = pieces.find_where(piece => piece is :text(_))
@@ -72,6 +57,8 @@ pub fn Stretch.of(pieces: [Piece]) -> Stretch {
   (some(start), some(end)) = (first, last)
     else return Stretch { before: pauses_in(pieces), phrase: none, after: [] }
 
+  proof heard_apart(pieces, end + 1)
+  proof heard_apart(pieces[..end + 1], start)
   Stretch {
     before: pauses_in(pieces[..start]),
     phrase: Phrase { pieces: join_runs(pieces[start..end + 1]) },
@@ -79,9 +66,27 @@ pub fn Stretch.of(pieces: [Piece]) -> Stretch {
   }
 }
 
+spec fn has_no_text(pieces: [Piece]) -> Bool {
+  every piece in pieces { piece is not :text(_) }
+}
+
+proof fn is_silent(pieces: [Piece]) {
+  require has_no_text(pieces)
+  claim every sound in sounds_of(pieces) { sound is :silence(_) }
+}
+
+// There's a gap only between two words, so none is lost by splitting where one side has no words.
+proof fn heard_apart(pieces: [Piece], at: Int) {
+  require 0 <= at <= pieces.size, has_no_text(pieces[..at]) or has_no_text(pieces[at..])
+  claim sounds_of(pieces) == sounds_of(pieces[..at]) + sounds_of(pieces[at..])
+
+  if at < pieces.size { heard_apart(pieces[..pieces.size - 1], at) }
+  if has_no_text(pieces[..at]) { is_silent(pieces[..at]) }
+}
+
 fn pauses_in(pieces: [Piece]) -> List<Seconds> {
-  proved require every piece in pieces { piece is not :text(_) }
-  claim silences(result) == sounds(pieces)
+  proved require has_no_text(pieces)
+  claim silences(result) == sounds_of(pieces)
 
   var lengths = List<Seconds>()
   for piece in pieces {
@@ -93,10 +98,13 @@ fn pauses_in(pieces: [Piece]) -> List<Seconds> {
 
 // Joins neighbors that have the same tones, and keeps a space only where it parts two runs.
 fn join_runs(pieces: [Piece]) -> List<Piece> {
-  claim sounds(result) == sounds(pieces)
+  claim sounds_of(result) == sounds_of(pieces)
 
   var joined = List<Piece>(), is_after_space = false
-  for piece in pieces {
+  for at, piece in pieces {
+    invariant sounds_of(joined) == sounds_of(pieces[..at]) and joined.last() is not some(:space)
+    invariant is_after_space == (at > 0 and pieces[at - 1] is :space)
+
     match piece {
       :space => {}
       :pause(_) => joined.push(piece)
@@ -110,18 +118,28 @@ fn join_runs(pieces: [Piece]) -> List<Piece> {
 }
 
 fn add_run(edit joined: List<Piece>, run: Run, is_after_space: Bool) {
-  claim sounds(joined) == sounds(old joined) + letters(run.text.bytes, run.tones)
+  proved require joined.last() is not some(:space)
+  claim joined.last() is some(:text(_))
+  claim if is_after_space and sounds_of(old joined).last() is some(:letter(_, _)) {
+    sounds_of(joined) == sounds_of(old joined) + [:gap] + sounds_in(run)
+  } else {
+    sounds_of(joined) == sounds_of(old joined) + sounds_in(run)
+  }
 
   if edit joined.last() is some(:text(previous)) {
     if previous.tones == run.tones {
-      if is_after_space { previous.text.push(' ') }
-      return previous.text.add(run.text)
+      return add_words(edit previous.text, run.text, is_after_space)
     }
 
     if is_after_space { joined.push(:space) }
   }
 
   joined.push(:text(run))
+}
+
+fn add_words(edit text: Text, more: Str, is_after_space: Bool) {
+  if is_after_space { text.push(' ') }
+  text.add(more)
 }
 
 // The words alone, with no tones or pauses.
