@@ -1,5 +1,7 @@
 // What is said between two cuts, and when two such things are the same phrase.
 
+part phrase_proofs
+
 import unicode
 import ./sounds { Sound, letters, silences, sounds_in, sounds_of }
 
@@ -16,6 +18,32 @@ pub type Piece = text(Run) | space | pause(Seconds)
 // What a narrator records in one go. It has one form however the script pieced it together, so two
 // phrases are equal just when their words, tones and inner pauses match.
 pub type Phrase { pub readonly pieces: List<Piece> }
+  claim @pieces.first() is some(:text(_)) and @pieces.last() is some(:text(_))
+  claim is_joined(@pieces)
+
+pub spec fn Phrase.sounds(self) -> [Sound] { sounds_of(@pieces) }
+
+pub proof fn equal_just_if_they_sound_alike(a: Phrase, b: Phrase) {
+  about a.sounds(), b.sounds()
+  claim (a == b) == (a.sounds() == b.sounds())
+
+  if a.sounds() == b.sounds() { same_pieces(a.pieces, b.pieces) }
+}
+
+// Runs that have no pause between them differ in their tones, and a space only ever parts two runs.
+spec fn is_joined(pieces: [Piece]) -> Bool {
+  last = pieces.last() else return true
+  earlier = pieces[..pieces.size - 1]
+  is_joined(earlier) and match last {
+    :space => earlier.last() is some(:text(_))
+    :pause(_) => earlier.last() is not some(:space)
+    :text(run) => trimmed(earlier).last() is not some(:text(other)) or other.tones != run.tones
+  }
+}
+
+spec fn trimmed(pieces: [Piece]) -> [Piece] {
+  if pieces.last() is some(:space) { pieces[..pieces.size - 1] } else { pieces }
+}
 
 // All that lies between two cuts. The pauses at its ends are played as silence and not recorded.
 pub data Stretch { before: List<Seconds>, phrase: Phrase?, after: List<Seconds> }
@@ -43,8 +71,6 @@ pub fn recomposed(first: Piece, second: Piece) -> Run? {
   Run { text: unicode.nfc(start.text + rest.text), tones: start.tones }
 }
 
-pub spec fn Phrase.sounds(self) -> [Sound] { sounds_of(@pieces) }
-
 pub fn Stretch.of(pieces: [Piece]) -> Stretch {
   // No letter, tone, pause or space between words is lost, added or moved.
   claim sounds_of(pieces)
@@ -66,24 +92,6 @@ pub fn Stretch.of(pieces: [Piece]) -> Stretch {
   }
 }
 
-spec fn has_no_text(pieces: [Piece]) -> Bool {
-  every piece in pieces { piece is not :text(_) }
-}
-
-proof fn is_silent(pieces: [Piece]) {
-  require has_no_text(pieces)
-  claim every sound in sounds_of(pieces) { sound is :silence(_) }
-}
-
-// There's a gap only between two words, so none is lost by splitting where one side has no words.
-proof fn heard_apart(pieces: [Piece], at: Int) {
-  require 0 <= at <= pieces.size, has_no_text(pieces[..at]) or has_no_text(pieces[at..])
-  claim sounds_of(pieces) == sounds_of(pieces[..at]) + sounds_of(pieces[at..])
-
-  if at < pieces.size { heard_apart(pieces[..pieces.size - 1], at) }
-  if has_no_text(pieces[..at]) { is_silent(pieces[..at]) }
-}
-
 fn pauses_in(pieces: [Piece]) -> List<Seconds> {
   proved require has_no_text(pieces)
   claim silences(result) == sounds_of(pieces)
@@ -98,12 +106,17 @@ fn pauses_in(pieces: [Piece]) -> List<Seconds> {
 
 // Joins neighbors that have the same tones, and keeps a space only where it parts two runs.
 fn join_runs(pieces: [Piece]) -> List<Piece> {
-  claim sounds_of(result) == sounds_of(pieces)
+  claim sounds_of(result) == sounds_of(pieces) and is_joined(result)
+  claim if pieces.first() is some(:text(_)) { result.first() is some(:text(_)) }
+  claim if pieces.last() is some(:text(_)) { result.last() is some(:text(_)) }
 
   var joined = List<Piece>(), is_after_space = false
   for at, piece in pieces {
     invariant sounds_of(joined) == sounds_of(pieces[..at]) and joined.last() is not some(:space)
     invariant is_after_space == (at > 0 and pieces[at - 1] is :space)
+    invariant is_joined(joined)
+    invariant if at > 0 and pieces[0] is :text(_) { joined.first() is some(:text(_)) }
+    invariant if at > 0 and pieces[at - 1] is :text(_) { joined.last() is some(:text(_)) }
 
     match piece {
       :space => {}
@@ -118,8 +131,9 @@ fn join_runs(pieces: [Piece]) -> List<Piece> {
 }
 
 fn add_run(edit joined: List<Piece>, run: Run, is_after_space: Bool) {
-  proved require joined.last() is not some(:space)
-  claim joined.last() is some(:text(_))
+  proved require is_joined(joined), joined.last() is not some(:space)
+  claim is_joined(joined) and joined.last() is some(:text(_))
+  claim if (old joined).first() is none | some(:text(_)) { joined.first() is some(:text(_)) }
   claim if is_after_space and sounds_of(old joined).last() is some(:letter(_, _)) {
     sounds_of(joined) == sounds_of(old joined) + [:gap] + sounds_in(run)
   } else {

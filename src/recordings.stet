@@ -51,11 +51,11 @@ pub fn RecordingList.to_record(self) -> Recordings {
   claim every name, said in @needed { result.get(name) == said or @existing.get(name) == said }
   claim every name, said in result { @needed.get(name) == said }
   claim every _, said in result {
-    every _, recorded in @existing { said != recorded }
+    every _, recorded in @existing { said.sounds() != recorded.sounds() }
   }
 
   claim every a, said in result {
-    every b, other in result { a == b or said != other }
+    every b, other in result { a == b or said.sounds() != other.sounds() }
   }
 
   @needed.filter((name, _) => not @existing.has(name))
