@@ -1,7 +1,14 @@
-// Builds up a draft, which is the pieces that a listener has come to since their last cut.
+// Builds up a draft, which is the pieces that a listener has come to since their last cut, and
+// turns it into cues.
 
-import ./meaning { followed_by }
-import ./phrase { Piece }
+import ./meaning { Clip, followed_by, one_by_one }
+import ./phrase { Phrase, Piece, Seconds, Stretch }
+import ./sounds { Sound, silences, sounds_of }
+
+pub type Cue = say(Phrase) | pause(Seconds)
+
+// A draft is played as its opening pauses, its phrase if it has one, and its closing pauses.
+pub type Part = opening | words | closing
 
 pub fn extend(edit draft: List<Piece>, pieces: [Piece]) {
   claim draft == followed_by(old draft, pieces)
@@ -14,5 +21,56 @@ pub fn extend(edit draft: List<Piece>, pieces: [Piece]) {
     } else {
       draft.push(piece)
     }
+  }
+}
+
+pub spec fn Cue.clip(self) -> Clip {
+  match self {
+    :say(said) => said.sounds()
+    :pause(length) => [:silence(length)]
+  }
+}
+
+pub spec fn clips(cues: [Cue]) -> [Clip] { cues.map(cue => cue.clip()) }
+
+pub spec fn scripted_part(draft: [Piece], part: Part) -> [Clip] {
+  match part {
+    :opening => meaning.opening(sounds_of(draft))
+    :words => meaning.words(sounds_of(draft))
+    :closing => meaning.closing(sounds_of(draft))
+  }
+}
+
+// Returns none if the draft has no words to say.
+pub fn cues_in(draft: [Piece], part: Part) -> List<Cue>? {
+  claim clips(result else []) == scripted_part(draft, part)
+
+  stretch = Stretch.of(draft)
+  proof splits_at_its_words(sounds_of(draft), stretch)
+  match part {
+    :opening => stretch.before.map(length => :pause(length))
+    :words => [:say(try stretch.phrase)]
+    :closing => stretch.after.map(length => :pause(length))
+  }
+}
+
+proof fn splits_at_its_words(all: [Sound], stretch: Stretch) {
+  require all == stretch.sounds(), stretch.phrase is not none or stretch.after.is_empty()
+  claim meaning.opening(all) == one_by_one(silences(stretch.before))
+  claim meaning.closing(all) == one_by_one(silences(stretch.after))
+  claim if stretch.phrase is some(said) {
+    meaning.words(all) == [said.sounds()]
+  } else {
+    meaning.words(all) == []
+  }
+
+  if stretch.phrase is some(said) {
+    phrase.has_a_letter_at_each_end(said)
+    start = stretch.before.size
+    end = start + said.sounds().size
+    prove all[start] is :letter(_, _) and all[end - 1] is :letter(_, _)
+    prove all.find_where(sound => sound is :letter(_, _)) == start
+    prove all.find_last_where(sound => sound is :letter(_, _)) == end - 1
+    prove all[start..end] == said.sounds()
   }
 }

@@ -7,12 +7,10 @@
 import ./audiences { Audience, Diagram }
 import ./conditions { Choice, Condition }
 import ./describe
-import ./drafting
+import ./drafting { Cue, Part, clips, cues_in, scripted_part }
 import ./groups { Groups, add, are_known, is_in, is_in_none, is_only_in }
 import ./markup { Passage }
-import ./meaning {
-  Cue, Part, after_reading, cues_in, cues_of, part_of, scripted, since_last_cut, until_last_cut,
-}
+import ./meaning { Clip, after_reading, clips_of, scripted, since_last_cut, until_last_cut }
 import ./phrase { Piece }
 import ./script { Script }
 
@@ -21,8 +19,8 @@ pub data Step { when: Condition, cue: Cue }
 
 pub data NoListeners {}
 
-pub spec fn heard(steps: [Step], listener: [Int]) -> [Cue] {
-  steps.filter(step => step.when.is_met(listener)).map(step => step.cue)
+pub spec fn heard(steps: [Step], listener: [Int]) -> [Clip] {
+  steps.filter(step => step.when.is_met(listener)).map(step => step.cue.clip())
 }
 
 proof fn heard_in_turn(first: [Step], second: [Step], listener: [Int]) {
@@ -145,7 +143,7 @@ fn steps_at_cut(
       if (old diagram).includes(possible, listener)
           and is_only_in(old diagram, drafts, draft, listener) {
         heard(result, listener)
-          == if (old diagram).includes(audience, listener) { cues_of(draft) } else { [] }
+          == if (old diagram).includes(audience, listener) { clips_of(draft) } else { [] }
       }
     }
   }
@@ -157,6 +155,8 @@ fn steps_at_cut(
     + steps_for(edit diagram, words, possible, choices)
     + steps_for(edit diagram, closing, possible, choices)
 }
+
+spec fn part_of(draft: List<Piece>, part: Part) -> [Cue] { cues_in(draft, part) else [] }
 
 // Sorts those in `audience` by one part of their drafts.
 fn regroup(
@@ -172,6 +172,7 @@ fn regroup(
       if is_only_in(old diagram, drafts, draft, listener) {
         if (old diagram).includes(audience, listener) {
           is_only_in(diagram, result, part_of(draft, part), listener)
+            and clips(part_of(draft, part)) == scripted_part(draft, part)
         } else {
           is_in_none(diagram, result, listener)
         }
@@ -187,6 +188,7 @@ fn regroup(
         if is_only_in(old diagram, drafts, own, listener) {
           if (old diagram).includes(audience, listener) and not _rest.has(own) {
             is_only_in(diagram, sorted, part_of(own, part), listener)
+              and clips(part_of(own, part)) == scripted_part(own, part)
           } else {
             is_in_none(diagram, sorted, listener)
           }
@@ -215,7 +217,9 @@ fn steps_for(
     if (old diagram).includes(possible, listener) {
       (if is_in_none(old diagram, groups, listener) { heard(result, listener) == [] })
         and every cues: List<Cue> {
-          if is_only_in(old diagram, groups, cues, listener) { heard(result, listener) == cues }
+          if is_only_in(old diagram, groups, cues, listener) {
+            heard(result, listener) == clips(cues)
+          }
         }
     }
   }
@@ -227,7 +231,7 @@ fn steps_for(
         (if is_in_none(old diagram, groups, listener) { heard(steps, listener) == [] })
           and every own: List<Cue> {
             if is_only_in(old diagram, groups, own, listener) {
-              heard(steps, listener) == if _rest.has(own) { [] } else { own }
+              heard(steps, listener) == if _rest.has(own) { [] } else { clips(own) }
             }
           }
       }
@@ -249,7 +253,7 @@ fn steps_for(
 
 fn steps_when(when: Condition, cues: [Cue]) -> List<Step> {
   claim every listener: [Int] {
-    heard(result, listener) == if when.is_met(listener) { cues } else { [] }
+    heard(result, listener) == if when.is_met(listener) { clips(cues) } else { [] }
   }
 
   cues.map(cue => Step { when, cue })

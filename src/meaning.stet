@@ -1,36 +1,26 @@
-// What a script says to one listener. This is what the compiler is proved to preserve.
+// What a script says to one listener. This is what the compiler is proved to preserve, so it's kept
+// apart from the compiler's code. It calls only `phrase.recomposed`, which has a claim of its own.
 //
 // A listener's draft is the pieces that they've come to since their last cut.
 
 import ./markup { Passage }
-import ./phrase { Phrase, Piece, Seconds, Stretch }
+import ./phrase { Piece }
+import ./sounds { Sound, sounds_of }
 
-pub type Cue = say(Phrase) | pause(Seconds)
-
-// A draft is played as its opening pauses, its phrase if it has one, and its closing pauses.
-pub type Part = opening | words | closing
-
-// Returns none if the draft has no words to say.
-pub fn cues_in(draft: [Piece], part: Part) -> List<Cue>? {
-  stretch = Stretch.of(draft)
-  match part {
-    :opening => stretch.before.map(length => :pause(length))
-    :words => [:say(try stretch.phrase)]
-    :closing => stretch.after.map(length => :pause(length))
-  }
-}
+// What's played in one go: the sounds of one recording, or one silence.
+pub type Clip = List<Sound>
 
 // What a listener should hear. They read their own passages in order, and at each of their cuts and
 // at the end, all that they've read since the last one is played.
-pub spec fn scripted(passages: [Passage], listener: [Int]) -> [Cue] {
-  until_last_cut(passages, listener) + cues_of(since_last_cut(passages, listener))
+pub spec fn scripted(passages: [Passage], listener: [Int]) -> [Clip] {
+  until_last_cut(passages, listener) + clips_of(since_last_cut(passages, listener))
 }
 
-pub spec fn until_last_cut(passages: [Passage], listener: [Int]) -> [Cue] {
+pub spec fn until_last_cut(passages: [Passage], listener: [Int]) -> [Clip] {
   last = passages.last() else return []
   earlier = passages[..passages.size - 1]
   if last.when.is_met(listener) and last.content is :cut {
-    until_last_cut(earlier, listener) + cues_of(since_last_cut(earlier, listener))
+    until_last_cut(earlier, listener) + clips_of(since_last_cut(earlier, listener))
   } else {
     until_last_cut(earlier, listener)
   }
@@ -59,9 +49,29 @@ pub spec fn followed_by(draft: [Piece], pieces: [Piece]) -> [Piece] {
   }
 }
 
-pub spec fn cues_of(draft: [Piece]) -> [Cue] {
-  if draft.size > 1 << 48 { return [] }  // No list in a real run is that long.
-  part_of(draft, :opening) + part_of(draft, :words) + part_of(draft, :closing)
+// A draft is played as its opening pauses, one recording if it has words, and its closing pauses.
+pub spec fn clips_of(draft: [Piece]) -> [Clip] {
+  all = sounds_of(draft)
+  opening(all) + words(all) + closing(all)
 }
 
-pub spec fn part_of(draft: List<Piece>, part: Part) -> [Cue] { cues_in(draft, part) else [] }
+pub spec fn opening(all: [Sound]) -> [Clip] { one_by_one(all[..first_letter(all) else all.size]) }
+
+pub spec fn words(all: [Sound]) -> [Clip] {
+  first = first_letter(all) else return []
+  last = last_letter(all) else return []
+  [all[first..last + 1]]
+}
+
+pub spec fn closing(all: [Sound]) -> [Clip] {
+  last = last_letter(all) else return []
+  one_by_one(all[last + 1..])
+}
+
+spec fn first_letter(all: [Sound]) -> Int? { all.find_where(sound => sound is :letter(_, _)) }
+
+spec fn last_letter(all: [Sound]) -> Int? { all.find_last_where(sound => sound is :letter(_, _)) }
+
+pub spec fn one_by_one(pauses: [Sound]) -> [Clip] { pauses.map(pause => alone(pause)) }
+
+spec fn alone(sound: Sound) -> Clip { [sound] }

@@ -48,6 +48,10 @@ spec fn trimmed(pieces: [Piece]) -> [Piece] {
 // All that lies between two cuts. The pauses at its ends are played as silence and not recorded.
 pub data Stretch { before: List<Seconds>, phrase: Phrase?, after: List<Seconds> }
 
+pub spec fn Stretch.sounds(self) -> [Sound] {
+  silences(@before) + (if @phrase is some(said) { said.sounds() } else { [] }) + silences(@after)
+}
+
 // These have a meaning in a script, unless they follow a backslash.
 const marks = ascii_set(`[]{}<>|#\`)
 
@@ -56,13 +60,13 @@ pub fn is_mark(char: Char) -> Bool { u8.of(Int(char)) is some(byte) and marks.ha
 // A letter and its accent may come in two pieces, with a mark such as `[if …]` between them. If
 // these two could be that, this returns them as they'd be had they been typed together.
 pub fn recomposed(first: Piece, second: Piece) -> Run? {
-  claim if result is some(whole) {
-    first is :text(a)
+  claim if first is :text(a)
       and second is :text(b)
-      and not b.text.is_ascii()
-      and whole.tones == a.tones
-      and whole.tones == b.tones
-      and whole.text == unicode.nfc(a.text + b.text)
+      and a.tones == b.tones
+      and not b.text.is_ascii() {
+    result is some(whole) and whole.tones == a.tones and whole.text == unicode.nfc(a.text + b.text)
+  } else {
+    result is none
   }
 
   :text(start) = first else return none
@@ -73,10 +77,8 @@ pub fn recomposed(first: Piece, second: Piece) -> Run? {
 
 pub fn Stretch.of(pieces: [Piece]) -> Stretch {
   // No letter, tone, pause or space between words is lost, added or moved.
-  claim sounds_of(pieces)
-    == silences(result.before)
-      + (if result.phrase is some(said) { said.sounds() } else { [] })
-      + silences(result.after)
+  claim result.sounds() == sounds_of(pieces)
+  claim result.phrase is not none or result.after.is_empty()
 
   first = pieces.find_where(piece => piece is :text(_))
   last = pieces.find_last_where(piece => piece is :text(_))

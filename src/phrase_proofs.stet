@@ -118,3 +118,17 @@ proof fn same_pieces(a: [Piece], b: [Piece]) {
     }
   }
 }
+
+proof fn first_sound(pieces: [Piece]) {
+  require pieces.first() is some(:text(_))
+  claim sounds_of(pieces).first() is some(:letter(_, _))
+
+  if pieces.size > 1 { first_sound(pieces[..pieces.size - 1]) }
+}
+
+pub proof fn has_a_letter_at_each_end(said: Phrase) {
+  claim said.sounds().first() is some(:letter(_, _)) and said.sounds().last() is some(:letter(_, _))
+
+  first_sound(said.pieces)
+  last_sound(said.pieces)
+}

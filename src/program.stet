@@ -1,8 +1,9 @@
 // Compiles a script into a recording list and a playback program.
 
 import ./conditions { Choice, Condition }
+import ./drafting { Cue }
 import ./expand { Step }
-import ./meaning { Cue }
+import ./meaning { Clip }
 import ./phrase { Seconds }
 import ./recordings { RecordingList, Recordings }
 import ./script { Script }
@@ -24,9 +25,17 @@ pub spec fn actions_of(instructions: [Instruction], listener: [Int]) -> [Action]
   instructions.filter(each => each.when.is_met(listener)).map(each => each.action)
 }
 
-// Doing the actions with these recordings makes just these cues.
-pub spec fn sound_like(actions: [Action], recordings: Recordings, cues: [Cue]) -> Bool {
-  actions.size == cues.size and every at, action in actions { makes(action, recordings, cues[at]) }
+// Doing the actions with these recordings plays just these clips.
+pub spec fn sound_like(actions: [Action], recordings: Recordings, clips: [Clip]) -> Bool {
+  actions.size == clips.size
+    and every at, action in actions { plays(action, recordings, clips[at]) }
+}
+
+spec fn plays(action: Action, recordings: Recordings, clip: Clip) -> Bool {
+  match action {
+    :play(name) => recordings.get(name) is some(said) and clip == said.sounds()
+    :pause(length) => clip == [:silence(length)]
+  }
 }
 
 spec fn makes(action: Action, recordings: Recordings, cue: Cue) -> Bool {
