@@ -5,12 +5,17 @@
 // position. So each set has just one form, and `==` tells whether two audiences have the same
 // listeners.
 
+part audiences_proofs
+
 import ./conditions { Choice, Condition, option_of }
 
 // A set of listeners. It only has a meaning in the Diagram that it came from.
 pub type Audience = nobody | everybody | fork(Size)
 
-data Fork { choice: Int, split: Int, below: Audience, above: Audience }
+// A position in a list, which has room for 2^48 items.
+type Position = Int where 0 <= it < 1 << 48
+
+data Fork { choice: Position, split: Position, below: Audience, above: Audience }
 
 pub type Diagram {
   forks: List<Fork> = [],
@@ -18,8 +23,10 @@ pub type Diagram {
   selected: Map<(Audience, Audience, Audience), Audience> = Map(),  // `select`'s earlier answers
 }
   claim every at, fork in @forks { is_among(fork.below, at) and is_among(fork.above, at) }
+  claim are_ordered(@forks)
   claim every fork, at in @positions { at < @forks.size and @forks[at] == fork }
   claim every question, found in @selected { is_selection(@forks, question, found) }
+  claim every question, found in @selected { starts_no_earlier(@forks, question, found) }
 
 // A larger cache would only take memory.
 const max_cached = 1_000_000
@@ -37,6 +44,19 @@ pub spec fn Diagram.includes(self, audience: Audience, listener: [Int]) -> Bool 
   leads_in(@forks, audience, listener)
 }
 
+// One of the audience's listeners. Only `:nobody` has none.
+pub spec fn Diagram.member(self, audience: Audience) -> [Int] {
+  opaque
+
+  claim result.size <= 1 << 48
+  claim every option in result { -1 <= option < 1 << 48 }
+  claim if @knows(audience) and audience is not :nobody { @includes(audience, result) } by {
+    member_is_in(@forks, audience)
+  }
+
+  member_of(@forks, audience)
+}
+
 // The audiences of an earlier diagram are still here, with the same listeners.
 pub spec fn Diagram.extends(self, earlier: Diagram) -> Bool { earlier.forks.is_prefix_of(@forks) }
 
@@ -49,6 +69,36 @@ spec fn leads_in(forks: [Fork], audience: Audience, listener: [Int]) -> Bool {
 
 spec fn Fork.side_of(self, listener: [Int]) -> Audience {
   if option_of(listener, @choice) < @split { @below } else { @above }
+}
+
+// The audience's top fork, if it has one, is at this choice and split or comes after them.
+spec fn starts_from(forks: [Fork], audience: Audience, choice: Int, split: Int) -> Bool {
+  :fork(at) = audience else return true
+  top = forks.get(at) else return false
+  top.choice > choice or (top.choice == choice and top.split >= split)
+}
+
+// Those who are below a split have nothing more to be asked about its choice.
+spec fn is_ordered(forks: [Fork], fork: Fork) -> Bool {
+  starts_from(forks, fork.below, fork.choice + 1, 0)
+    and starts_from(forks, fork.above, fork.choice, fork.split + 1)
+}
+
+spec fn starts_no_earlier(
+  forks: [Fork],
+  question: (Audience, Audience, Audience),
+  found: Audience,
+) -> Bool {
+  found is not :fork(_)
+    or starts_after(forks, found, question.0)
+    or starts_after(forks, found, question.1)
+    or starts_after(forks, found, question.2)
+}
+
+spec fn starts_after(forks: [Fork], audience: Audience, other: Audience) -> Bool {
+  other is :fork(at)
+    and forks.get(at) is some(top)
+    and starts_from(forks, audience, top.choice, top.split)
 }
 
 // `found` is the right answer to a call of `select`.
@@ -236,6 +286,7 @@ fn Diagram.add_outcomes(self, edit outcomes: Set<Audience>, audience: Audience, 
 fn Diagram.select(edit self, test: Audience, inside: Audience, outside: Audience) -> Audience {
   require @knows(test), @knows(inside), @knows(outside)
   claim @extends(old self) and is_selection(@forks, (test, inside, outside), result)
+  claim starts_no_earlier(@forks, (test, inside, outside), result)
 
   if test is :everybody or inside == outside { return inside }
   if test is :nobody { return outside }
@@ -269,6 +320,11 @@ fn Diagram.first_fork(self, audience: Audience, other: (Int, Int)) -> (Int, Int)
 fn Diagram.sides(self, audience: Audience, choice: Int, split: Int) -> (Audience, Audience) {
   require @knows(audience)
   claim @knows(result.0) and @knows(result.1)
+  claim if starts_from(@forks, audience, choice, split) {
+    starts_from(@forks, result.0, choice + 1, 0)
+      and starts_from(@forks, result.1, choice, split + 1)
+  }
+
   claim every listener: [Int] {
     @includes(audience, listener)
       == @includes(if option_of(listener, choice) < split { result.0 } else { result.1 }, listener)
@@ -284,7 +340,9 @@ fn Diagram.sides(self, audience: Audience, choice: Int, split: Int) -> (Audience
 
 fn Diagram.add(edit self, fork: Fork) -> Audience {
   require @knows(fork.below), @knows(fork.above)
+  proved require is_ordered(@forks, fork)
   claim @extends(old self) and @knows(result)
+  claim starts_from(@forks, result, fork.choice, fork.split)
   claim every listener: [Int] {
     @includes(result, listener) == (old self).includes(fork.side_of(listener), listener)
   }
