@@ -44,6 +44,12 @@ pub spec fn Diagram.includes(self, audience: Audience, listener: [Int]) -> Bool 
   leads_in(@forks, audience, listener)
 }
 
+pub spec fn Diagram.is_within(self, part: Audience, whole: Audience) -> Bool {
+  every listener: [Int] {
+    if @includes(part, listener) { @includes(whole, listener) }
+  }
+}
+
 // One of the audience's listeners. Only `:nobody` has none.
 pub spec fn Diagram.member(self, audience: Audience) -> [Int] {
   opaque

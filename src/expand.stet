@@ -8,7 +8,7 @@ import ./audiences { Audience, Diagram }
 import ./conditions { Choice, Condition }
 import ./describe
 import ./drafting { Cue, Part, clips, cues_in, scripted_part }
-import ./groups { Groups, add, are_known, is_in, is_in_none, is_only_in }
+import ./groups { Groups, add, are_known, are_parts_of, is_in, is_in_none, is_only_in }
 import ./markup { Passage }
 import ./meaning { Clip, after_reading, clips_of, scripted, since_last_cut, until_last_cut }
 import ./phrase { Piece }
@@ -28,12 +28,28 @@ proof fn heard_in_turn(first: [Step], second: [Step], listener: [Int]) {
   claim heard(first + second, listener) == heard(first, listener) + heard(second, listener)
 }
 
+// Each step is taken by one of the audience.
+spec fn are_taken(steps: [Step], diagram: Diagram, audience: Audience) -> Bool {
+  every step in steps {
+    any listener: [Int] {
+      diagram.includes(audience, listener) and step.when.is_met(listener)
+    }
+  }
+}
+
 pub fn expand(script: Script) -> List<Step> {
   claim if succeeds {
     every listener: [Int] {
       if script.allows(listener) {
         heard(result, listener) == scripted(script.passages, listener)
       }
+    }
+  }
+
+  // Every step is for somebody.
+  claim if succeeds {
+    every step in result {
+      any listener: [Int] { script.allows(listener) and step.when.is_met(listener) }
     }
   }
 
@@ -49,6 +65,11 @@ pub fn expand(script: Script) -> List<Step> {
   drafts[[]] = possible
   for at, passage in script.passages {
     invariant diagram.knows(possible) and are_known(diagram, drafts)
+    invariant are_parts_of(diagram, drafts, possible) and are_taken(steps, diagram, possible)
+    invariant every listener: [Int] {
+      diagram.includes(possible, listener) == script.allows(listener)
+    }
+
     invariant every listener: [Int] {
       if script.allows(listener) {
         diagram.includes(possible, listener)
@@ -77,6 +98,12 @@ fn advance(
 ) -> Groups<Piece> {
   proved require are_known(diagram, drafts), diagram.knows(audience)
   claim diagram.extends(old diagram) and are_known(diagram, result)
+  claim every whole: Audience {
+    if (old diagram).knows(whole) and are_parts_of(old diagram, old drafts, whole) {
+      are_parts_of(diagram, result, whole)
+    }
+  }
+
   claim every listener: [Int] {
     every draft: List<Piece> {
       if is_only_in(old diagram, old drafts, draft, listener) {
@@ -92,6 +119,12 @@ fn advance(
   var next = Groups<Piece>()
   for at, (draft, group) in drafts.into_list() {
     invariant diagram.extends(old diagram) and are_known(diagram, next)
+    invariant every whole: Audience {
+      if (old diagram).knows(whole) and are_parts_of(old diagram, old drafts, whole) {
+        are_parts_of(diagram, next, whole)
+      }
+    }
+
     invariant every listener: [Int] {
       every own: List<Piece> {
         if is_only_in(old diagram, old drafts, own, listener) {
@@ -137,7 +170,8 @@ fn steps_at_cut(
   choices: [Choice],
 ) -> List<Step> {
   proved require are_known(diagram, drafts), diagram.knows(audience), diagram.knows(possible)
-  claim diagram.extends(old diagram)
+  proved require are_parts_of(diagram, drafts, possible)
+  claim diagram.extends(old diagram) and are_taken(result, old diagram, possible)
   claim every listener: [Int] {
     every draft: List<Piece> {
       if (old diagram).includes(possible, listener)
@@ -167,6 +201,12 @@ fn regroup(
 ) -> Groups<Cue> {
   proved require are_known(diagram, drafts), diagram.knows(audience)
   claim diagram.extends(old diagram) and are_known(diagram, result)
+  claim every whole: Audience {
+    if (old diagram).knows(whole) and are_parts_of(old diagram, drafts, whole) {
+      are_parts_of(diagram, result, whole)
+    }
+  }
+
   claim every listener: [Int] {
     every draft: List<Piece> {
       if is_only_in(old diagram, drafts, draft, listener) {
@@ -183,6 +223,12 @@ fn regroup(
   var sorted = Groups<Cue>()
   for draft, group in drafts {
     invariant diagram.extends(old diagram) and are_known(diagram, sorted)
+    invariant every whole: Audience {
+      if (old diagram).knows(whole) and are_parts_of(old diagram, drafts, whole) {
+        are_parts_of(diagram, sorted, whole)
+      }
+    }
+
     invariant every listener: [Int] {
       every own: List<Piece> {
         if is_only_in(old diagram, drafts, own, listener) {
@@ -212,7 +258,8 @@ fn steps_for(
   choices: [Choice],
 ) -> List<Step> {
   proved require are_known(diagram, groups), diagram.knows(possible)
-  claim diagram.extends(old diagram)
+  proved require are_parts_of(diagram, groups, possible)
+  claim diagram.extends(old diagram) and are_taken(result, old diagram, possible)
   claim every listener: [Int] {
     if (old diagram).includes(possible, listener) {
       (if is_in_none(old diagram, groups, listener) { heard(result, listener) == [] })
@@ -226,6 +273,7 @@ fn steps_for(
 
   var steps = List<Step>()
   for cues, group in groups {
+    invariant are_taken(steps, old diagram, possible)
     invariant every listener: [Int] {
       if (old diagram).includes(possible, listener) {
         (if is_in_none(old diagram, groups, listener) { heard(steps, listener) == [] })
@@ -245,6 +293,8 @@ fn steps_for(
       }
     }
 
+    spec member = (old diagram).member(group)
+    prove (old diagram).includes(possible, member) and when.is_met(member)
     steps.append(steps_when(when, cues))
   }
 
@@ -252,6 +302,7 @@ fn steps_for(
 }
 
 fn steps_when(when: Condition, cues: [Cue]) -> List<Step> {
+  claim every step in result { step.when == when }
   claim every listener: [Int] {
     heard(result, listener) == if when.is_met(listener) { clips(cues) } else { [] }
   }

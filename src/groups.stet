@@ -35,6 +35,15 @@ pub spec fn is_in_none<T: Key + Copy>(
   every key: List<T> { not is_in(diagram, groups, key, listener) }
 }
 
+// Each group is a part of `whole`, and isn't empty.
+pub spec fn are_parts_of<T: Key + Copy>(
+  diagram: Diagram,
+  groups: Groups<T>,
+  whole: Audience,
+) -> Bool {
+  every _, group in groups { group is not :nobody and diagram.is_within(group, whole) }
+}
+
 // Puts the audience in the group for `key`.
 pub fn add<T: Key + Copy>(
   edit diagram: Diagram,
@@ -52,7 +61,16 @@ pub fn add<T: Key + Copy>(
     }
   }
 
+  claim every whole: Audience {
+    if (old diagram).knows(whole)
+        and are_parts_of(old diagram, old groups, whole)
+        and (old diagram).is_within(audience, whole) {
+      are_parts_of(diagram, groups, whole)
+    }
+  }
+
   if audience is :nobody { return }
+  prove diagram.includes(audience, diagram.member(audience))
   earlier = groups.get(key) else Audience.nobody
   groups.put(key, diagram.either(earlier, audience))
 }

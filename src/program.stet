@@ -38,6 +38,13 @@ spec fn plays(action: Action, recordings: Recordings, clip: Clip) -> Bool {
   }
 }
 
+// Some listener whom the script allows is played this recording.
+pub spec fn is_played(name: Text, instructions: [Instruction], script: Script) -> Bool {
+  any listener: [Int] {
+    script.allows(listener) and actions_of(instructions, listener).has(:play(name))
+  }
+}
+
 spec fn makes(action: Action, recordings: Recordings, cue: Cue) -> Bool {
   match action {
     :play(name) => cue is :say(said) and recordings.get(name) == said
@@ -81,6 +88,11 @@ pub fn compile(script: Script, take existing: Recordings) -> Program {
     }
   }
 
+  // Nothing is listed that nobody is played.
+  claim if succeeds {
+    every name, _ in result.recordings.needed { is_played(name, result.instructions, script) }
+  }
+
   claim if succeeds { result.recordings.existing == old existing }
   claim if fails {
     every listener: [Int] { not script.allows(listener) }
@@ -88,7 +100,10 @@ pub fn compile(script: Script, take existing: Recordings) -> Program {
 
   steps = expand.expand(script)
   var recordings = RecordingList.new(existing), instructions = List<Instruction>()
-  for step in steps {
+  for at, step in steps {
+    invariant follow(instructions, recordings.needed, steps[..at])
+    invariant every name, _ in recordings.needed { is_played(name, instructions, script) }
+
     action: Action = match step.cue {
       :say(said) => :play(recordings.add(said))
       :pause(length) => :pause(length)
