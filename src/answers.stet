@@ -7,6 +7,12 @@ pub data BadAnswers { message: Text }
 
 // Fails unless there is one answer for each choice, and the script allows them together.
 pub fn listener_for(program: Program, answers: [Text]) -> List<Int> {
+  // The playback program says nothing about a listener who is ruled out.
+  claim if succeeds {
+    result.size == program.choices.size
+      and every rule in program.impossible { not rule.is_met(result) }
+  }
+
   var given = Map<Text, Int>()
   for answer in answers {
     normal = unicode.nfc(answer)

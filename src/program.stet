@@ -94,6 +94,10 @@ pub fn compile(script: Script, take existing: Recordings) -> Program {
   }
 
   claim if succeeds { result.recordings.existing == old existing }
+  claim if succeeds {
+    result.choices == script.choices and result.impossible == script.impossible
+  }
+
   claim if fails {
     every listener: [Int] { not script.allows(listener) }
   }
