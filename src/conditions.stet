@@ -60,7 +60,7 @@ pub fn read(edit input: Scanner, choices: [Choice]) -> Condition {
 }
 
 fn read_part(edit input: Scanner, choices: [Choice]) -> Condition {
-  max_depth 500
+  max_depth 501  // The outermost part isn't nested in anything.
 
   if source.eat_keyword(edit input, "not") { return :opposite(read_part(edit input, choices)) }
   if source.eat_mark(edit input, "(") {

@@ -62,6 +62,26 @@ test "a mistake in a script exits with 1, and says where it is" with scenarios {
   })
 }
 
+test "branches, tones and parentheses nest 500 deep, and no deeper" with scenarios {
+  with_tool(() => {
+    for depth in [500, 501] {
+      for nested in [
+        "{"[if a is b]".repeat(depth)}Hi{"[end]".repeat(depth)}",
+        "{"<soft>".repeat(depth)}Hi{"</soft>".repeat(depth)}",
+        "[if {"(".repeat(depth)}a is b{")".repeat(depth)}]Hi[end]",
+      ] {
+        write_file("deep", "choice a: b\ntones: soft\nscript\n{nested}")
+        ran = run_command("compile deep")
+        if depth == 500 {
+          expect ran.exit_code == 0 and ran.stdout.starts_with("RECORDING LIST: 1 to record")
+        } else {
+          expect ran == failing(1, "deep: marks or parentheses are nested too deeply")
+        }
+      }
+    }
+  })
+}
+
 test "a file that can't be read, or a wrong command line, exits with 2" with scenarios {
   with_tool(() => {
     expect run_command("compile none") == failing(2, `reclist: "none": no such file or folder`)

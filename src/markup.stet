@@ -59,7 +59,7 @@ fn is_at_closing_mark(input: Scanner) -> Bool {
 }
 
 fn read_block(edit input: Scanner, scope: Scope, extent: Extent) -> List<Passage> {
-  max_depth 500
+  max_depth 501  // The outermost block isn't nested in anything.
 
   var passages = List<Passage>()
   while not has_ended(input, extent) and not is_at_closing_mark(input) {

@@ -29,3 +29,9 @@ test "a name that an existing recording has for other words isn't taken" {
   var list = RecordingList.new(Map.of_pairs([(usual, saying("Wake up!"))]))
   expect list.add(saying("Rest.")) == "{usual}-2"
 }
+
+test "two new phrases whose hashes collide get different names" {
+  var list = RecordingList.new(Map())
+  expect list.add(saying("Now count to 6673")) == "now-count-to-44daf7d6"
+  expect list.add(saying("Now count to 93372")) == "now-count-to-44daf7d6-2"
+}
