@@ -64,13 +64,5 @@ proof fn splits_at_its_words(all: [Sound], stretch: Stretch) {
     meaning.words(all) == []
   }
 
-  if stretch.phrase is some(said) {
-    phrase.has_a_letter_at_each_end(said)
-    start = stretch.before.size
-    end = start + said.sounds().size
-    prove all[start] is :letter(_, _) and all[end - 1] is :letter(_, _)
-    prove all.find_where(sound => sound is :letter(_, _)) == start
-    prove all.find_last_where(sound => sound is :letter(_, _)) == end - 1
-    prove all[start..end] == said.sounds()
-  }
+  if stretch.phrase is some(said) { phrase.has_a_letter_at_each_end(said) }
 }

@@ -139,6 +139,15 @@ fn advance(
       }
     }
 
+    // A listener is in this group just if this is their draft. Saying so keeps the proof quick.
+    prove every listener: [Int] {
+      every own: List<Piece> {
+        if is_only_in(old diagram, old drafts, own, listener) {
+          diagram.includes(group, listener) == ((old drafts).position(own) == at)
+        }
+      }
+    }
+
     reached = diagram.both(group, audience)
     if reached is :nobody {
       add(edit diagram, edit next, draft, group)

@@ -85,6 +85,7 @@ pub fn Stretch.of(pieces: [Piece]) -> Stretch {
   (some(start), some(end)) = (first, last)
     else return Stretch { before: pauses_in(pieces), phrase: none, after: [] }
 
+  // The closing pauses are split off first, and then the opening ones.
   proof heard_apart(pieces, end + 1)
   proof heard_apart(pieces[..end + 1], start)
   Stretch {
@@ -116,9 +117,6 @@ fn join_runs(pieces: [Piece]) -> List<Piece> {
   for at, piece in pieces {
     invariant sounds_of(joined) == sounds_of(pieces[..at]) and joined.last() is not some(:space)
     invariant is_after_space == (at > 0 and pieces[at - 1] is :space)
-    invariant is_joined(joined)
-    invariant if at > 0 and pieces[0] is :text(_) { joined.first() is some(:text(_)) }
-    invariant if at > 0 and pieces[at - 1] is :text(_) { joined.last() is some(:text(_)) }
 
     match piece {
       :space => {}

@@ -6,18 +6,12 @@ spec fn has_no_text(pieces: [Piece]) -> Bool {
   every piece in pieces { piece is not :text(_) }
 }
 
-proof fn is_silent(pieces: [Piece]) {
-  require has_no_text(pieces)
-  claim every sound in sounds_of(pieces) { sound is :silence(_) }
-}
-
 // There's a gap only between two words, so none is lost by splitting where one side has no words.
 proof fn heard_apart(pieces: [Piece], at: Int) {
   require 0 <= at <= pieces.size, has_no_text(pieces[..at]) or has_no_text(pieces[at..])
   claim sounds_of(pieces) == sounds_of(pieces[..at]) + sounds_of(pieces[at..])
 
   if at < pieces.size { heard_apart(pieces[..pieces.size - 1], at) }
-  if has_no_text(pieces[..at]) { is_silent(pieces[..at]) }
 }
 
 // The sounds end with a letter in these tones, or with such a letter and then gaps.
@@ -37,16 +31,6 @@ proof fn run_keeps_its_tones(earlier: [Sound], run: Run, count: Int) {
   if count > 1 { run_keeps_its_tones(earlier, run, count - 1) }
 }
 
-proof fn same_run(a: Run, b: Run) {
-  require sounds_in(a) == sounds_in(b)
-  claim a == b
-
-  prove sounds_in(a)[0] == sounds_in(b)[0]
-  prove every at in 0..a.text.size { a.text[at] == b.text[at] } by {
-    prove sounds_in(a)[at] == sounds_in(b)[at]
-  }
-}
-
 // The sounds show where their last run began, since that's where its tones did.
 proof fn same_last_run(before_a: [Sound], a: Run, before_b: [Sound], b: Run) {
   require before_a + sounds_in(a) == before_b + sounds_in(b)
@@ -58,28 +42,17 @@ proof fn same_last_run(before_a: [Sound], a: Run, before_b: [Sound], b: Run) {
   prove all[all.size - 1] == sounds_in(b)[b.text.size - 1]
   prove a.tones == b.tones
   if a.text.size < b.text.size {
+    // Then what's before `a` would end with a part of `b`, in the same tones.
     run_keeps_its_tones(before_b, b, b.text.size - a.text.size)
-    prove before_a == before_b + sounds_in(b)[..b.text.size - a.text.size]
   } else if b.text.size < a.text.size {
+    // The same goes the other way round.
     run_keeps_its_tones(before_a, a, a.text.size - b.text.size)
-    prove before_b == before_a + sounds_in(a)[..a.text.size - b.text.size]
-  } else {
-    same_run(a, b)
   }
 }
 
 // What's heard before a run that comes after these pieces.
 spec fn lead_in(pieces: [Piece]) -> [Sound] {
   if pieces.last() is some(:space) { sounds_of(pieces) + [:gap] } else { sounds_of(pieces) }
-}
-
-proof fn last_sound(pieces: [Piece]) {
-  require pieces.last() is not some(:space)
-  claim match pieces.last() {
-    some(:text(run)) => sounds_of(pieces).last() is some(:letter(_, tones)) and tones == run.tones
-    some(:pause(length)) => sounds_of(pieces).last() == Sound.silence(length)
-    else => sounds_of(pieces).size == 0
-  }
 }
 
 proof fn last_run(pieces: [Piece], run: Run) {
@@ -91,8 +64,6 @@ proof fn last_run(pieces: [Piece], run: Run) {
   claim sounds_of(pieces) == lead_in(earlier) + sounds_in(run)
   claim not ends_in(lead_in(earlier), run.tones)
   claim (lead_in(earlier).last() is some(:gap)) == (earlier.last() is some(:space))
-
-  last_sound(trimmed(earlier))
 }
 
 proof fn same_pieces(a: [Piece], b: [Piece]) {
@@ -101,8 +72,6 @@ proof fn same_pieces(a: [Piece], b: [Piece]) {
   decreases a.size
   claim a == b
 
-  last_sound(a)
-  last_sound(b)
   if a.size > 0 and b.size > 0 {
     rest_a = a[..a.size - 1]
     rest_b = b[..b.size - 1]
@@ -110,25 +79,13 @@ proof fn same_pieces(a: [Piece], b: [Piece]) {
       last_run(a, run_a)
       last_run(b, run_b)
       same_last_run(lead_in(rest_a), run_a, lead_in(rest_b), run_b)
-      prove sounds_of(rest_a) == sounds_of(rest_b)
       same_pieces(trimmed(rest_a), trimmed(rest_b))
-      prove rest_a == rest_b
     } else {
       same_pieces(rest_a, rest_b)
     }
   }
 }
 
-proof fn first_sound(pieces: [Piece]) {
-  require pieces.first() is some(:text(_))
-  claim sounds_of(pieces).first() is some(:letter(_, _))
-
-  if pieces.size > 1 { first_sound(pieces[..pieces.size - 1]) }
-}
-
 pub proof fn has_a_letter_at_each_end(said: Phrase) {
   claim said.sounds().first() is some(:letter(_, _)) and said.sounds().last() is some(:letter(_, _))
-
-  first_sound(said.pieces)
-  last_sound(said.pieces)
 }
