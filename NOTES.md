@@ -32,7 +32,11 @@
 - `and` binds more tightly than `or`.
 - A `#` that doesn't begin a line is an error unless it's escaped, so that no comment gets spoken and
   no words get dropped.
-- Branches, tones and parentheses can nest 500 deep. Deeper is an error, and not a crash.
+- Branches, tones and parentheses can nest 500 deep. Deeper is an error, and not a crash. With
+  `--json`, a `never` line can get that error sooner.
+- A substitution is warned of only if no listener comes to it, and one of its rows isn't blank.
+- The tables that `compile` and `play` print leave out or replace marks that change the direction of
+  text. `todo` and the JSON keep them, and they count as part of the words.
 - If the `--recorded` file lists a phrase twice, its first name is used. One name for two phrases is an
   error, and so is a recording with a cut, or with a pause at either end.
 - Existing recordings that the script doesn't need aren't listed.
