@@ -60,3 +60,8 @@ test "a recording is wordless just if it has no letter or digit" (seed: u64) {
   needed = program.compile(script.parse(sample.source()), Map()).recordings.needed
   expect Set.of(wordless(needed).map((_, said) => model.sounds_of(said))) == expected
 }
+
+test "a number or a word in any alphabet is something to say" {
+  needed = program.compile(script.parse("script\n3. | ようこそ | … | ?!"), Map()).recordings.needed
+  expect wordless(needed).map((_, said) => said.plain()) == ["…", "?!"]
+}
