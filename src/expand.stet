@@ -143,7 +143,8 @@ fn advance(
     prove every listener: [Int] {
       every own: List<Piece> {
         if is_only_in(old diagram, old drafts, own, listener) {
-          diagram.includes(group, listener) == ((old drafts).position(own) == at)
+          diagram.includes(group, listener) == (own == draft)
+            and (own == draft) == ((old drafts).position(own) == at)
         }
       }
     }
