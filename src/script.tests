@@ -37,6 +37,13 @@ test "a substitution joins the text that it touches, and takes on its tone" {
     == ["<soft>breaths,</soft>", "<soft>breath,</soft>", "<soft>breaths,</soft>"]
 }
 
+test "a comment or a row ends at any kind of line break" {
+  end = each("\n", "\r\n", "\r", "\u{b}", "\u{c}", "\u{85}", "\u{2028}", "\u{2029}")
+  expect told("script\nDo\n# Stress this.{end}not\nhurry.")[0] == "Do not hurry."
+  expect told("word aim by goal\n sleep: rest{end} focus: think\n else: be\nscript\n\{aim}")
+    == ["rest", "think", "be"]
+}
+
 test "a mistake is named and placed" {
   (text, line, message) = each(
     ("Hello", 3, `expected "choice", "tones", "never", "word" or "script"`),
