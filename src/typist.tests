@@ -12,6 +12,17 @@ pub data Spot { line: Int, column: Int, is_reached: Bool }
 
 pub data Typed { text: Text, spots: List<Spot> }
 
+const line_breaks: List<Text> = [
+  "\n",
+  "\r\n",
+  "\r",
+  "\u{b}",
+  "\u{c}",
+  "\u{85}",
+  "\u{2028}",
+  "\u{2029}",
+]
+
 type Typist {
   sample: Sample,
   rng: Rng,
@@ -28,7 +39,7 @@ pub fn script(sample: Sample) -> Typed {
   typist.readers = sample.listeners()
   typist.nodes(sample.nodes)
   typist.add_any(["", "\n", "\n# The end"])
-  Typed { text: typist.out, spots: typist.spots }
+  Typed { text: typist.finished(), spots: typist.spots }
 }
 
 pub fn recorded_file(sample: Sample, studio: Studio) -> Text {
@@ -46,7 +57,18 @@ pub fn recorded_file(sample: Sample, studio: Studio) -> Text {
     typist.new_line()
   }
 
-  typist.out
+  typist.finished()
+}
+
+// What was typed, with each line ended by any of Unicode's line breaks.
+fn Typist.finished(edit self) -> Text {
+  for at, line in replace(edit @out, "").split('\n') {
+    if @out.ends_with("\r") { @add(" ") }  // An LF here would be part of the same break.
+    if at > 0 { @add_any(line_breaks) }
+    @out.add(line)
+  }
+
+  @out
 }
 
 fn in_tones(text: Str, tones: [Text]) -> Node {
@@ -66,7 +88,7 @@ fn Typist.add_any(edit self, spellings: [Text]) { @out.add(draw.one_of(edit @rng
 fn Typist.blank(edit self) { @add_any(["", "", " ", " \t"]) }
 
 fn Typist.new_line(edit self) {
-  @add_any(["\n", "\n", "\r\n", " \n", "\n\n", "\n# a | [end] \\\n", "\n \t#<b\r\n"])
+  @add_any(["\n", "\n", " \n", "\n\n", "\n# a | [end] \\\n", "\n \t#<b\n"])
 }
 
 fn Typist.names(edit self, names: [Text], separator: Str) {
