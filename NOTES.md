@@ -30,6 +30,7 @@
   between the letter and its accent. A recording's name is kept as it was typed.
 - A name has to be declared before it's used. `and`, `or`, `not`, `is` and `else` can't be names.
 - `and` binds more tightly than `or`.
+- A line ends at any of Unicode's line breaks, such as a lone CR or a word processor's soft return.
 - A `#` that doesn't begin a line is an error unless it's escaped, so that no comment gets spoken and
   no words get dropped.
 - Branches, tones and parentheses can nest 500 deep. Deeper is an error, and not a crash. With

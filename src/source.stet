@@ -5,13 +5,19 @@ import unicode
 
 const blanks = ascii_set(" \t")
 
-// Returns the text without comments, and with the same line numbers.
-pub fn clean(text: Str) -> Text {
-  lines = text.trim_prefix("\u{feff}").lines().map(line => {
+// Returns the text without comments, with the same line numbers, and with LF for each line break.
+pub fn clean(file: Str) -> Text {
+  text = file.trim_prefix("\u{feff}").replace("\r\n", "\n")
+  lines = unicode.split_where(text, is_line_break).map(line => {
     if line.trim_start().starts_with("#") { "" } else { line.trim_end() }
   })
 
   lines.join("\n")
+}
+
+// These are all of Unicode's, since text is often pasted from a word processor.
+fn is_line_break(char: Char) -> Bool {
+  char is '\n' | '\r' | '\u{b}' | '\u{c}' | '\u{85}' | '\u{2028}' | '\u{2029}'
 }
 
 pub fn skip_blanks(edit input: Scanner) { input.skip_while(blanks) }
