@@ -14,6 +14,11 @@ expect written(parse("")) == ""
 expect written(parse("cafe\u{301}.wav: cafe\u{301}")) == "\ncafe\u{301}.wav: caf\u{e9}\n"
 expect parse("a: <low>e</low><low>\u{301}</low>") == parse("a: <low>\u{e9}</low>")
 
+test "no space or byte-order mark beside a name becomes part of it" {
+  line = each("b.wav\u{a0}: Bye", "\u{3000}b.wav: Bye", "\u{feff}b.wav: Bye")
+  expect parse("a.wav: Hello\n{line}").keys() == ["a.wav", "b.wav"]
+}
+
 test "what's written is read back as the same recordings" (seed: u64) {
   parsed = script.parse(Sample.new(seed).source())
   compiled = program.compile(parsed, Map()) catch _ { return }  // Some samples have no listeners.

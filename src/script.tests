@@ -44,6 +44,11 @@ test "a comment or a row ends at any kind of line break" {
     == ["rest", "think", "be"]
 }
 
+test "no kind of space at the ends of a row is part of it" {
+  space = each(" ", "\u{a0}", "\u{3000}")
+  expect told("word s by goal\n else:{space}s{space}\nscript\nbreath\{s}.")[0] == "breaths."
+}
+
 test "a mistake is named and placed" {
   (text, line, message) = each(
     ("Hello", 3, `expected "choice", "tones", "never", "word" or "script"`),
