@@ -12,6 +12,8 @@ pub data Spot { line: Int, column: Int, is_reached: Bool }
 
 pub data Typed { text: Text, spots: List<Spot> }
 
+const spaces: List<Text> = [" ", " ", "  ", "\t", " \t", "\u{a0}", "\u{202f} ", "\u{3000}"]
+
 const line_breaks: List<Text> = [
   "\n",
   "\r\n",
@@ -34,7 +36,7 @@ type Typist {
 
 pub fn script(sample: Sample) -> Typed {
   var typist = Typist { sample, rng: random.new(sample.layout_seed) }
-  typist.add_any(["", "", "\u{feff}", "# never\n", "\u{feff}# A welcome\n\n"])
+  typist.add_any(["", "", "# never\n", "# A welcome\n\n"])
   typist.declarations()
   typist.readers = sample.listeners()
   typist.nodes(sample.nodes)
@@ -45,7 +47,8 @@ pub fn script(sample: Sample) -> Typed {
 pub fn recorded_file(sample: Sample, studio: Studio) -> Text {
   var typist = Typist { sample, rng: random.new(sample.layout_seed), is_in_row: true }
   for name, sounds in studio {
-    typist.add("{name}:")
+    typist.padded(name)
+    typist.add(":")
     for sound in sounds {
       typist.text(" ")
       match sound {
@@ -65,6 +68,7 @@ fn Typist.finished(edit self) -> Text {
   for at, line in replace(edit @out, "").split('\n') {
     if @out.ends_with("\r") { @add(" ") }  // An LF here would be part of the same break.
     if at > 0 { @add_any(line_breaks) }
+    if @rng.below(4) == 0 { @add("\u{feff}") }  // A file, or one that was added to it, began here.
     @out.add(line)
   }
 
@@ -85,18 +89,29 @@ fn Typist.add(edit self, text: Str) {
 
 fn Typist.add_any(edit self, spellings: [Text]) { @out.add(draw.one_of(edit @rng, spellings)) }
 
-fn Typist.blank(edit self) { @add_any(["", "", " ", " \t"]) }
+fn Typist.blank(edit self) {
+  if @rng.below(2) == 0 { @add_any(spaces) }
+}
+
+fn Typist.padded(edit self, text: Str) {
+  @blank()
+  @add(text)
+  @blank()
+}
 
 fn Typist.new_line(edit self) {
-  @add_any(["\n", "\n", " \n", "\n\n", "\n# a | [end] \\\n", "\n \t#<b\n"])
+  @blank()
+  @add("\n")
+  if @rng.below(2) == 0 {
+    @blank()
+    @add_any(["\n", "# a | [end] \\\n", "#<b\n"])
+  }
 }
 
 fn Typist.names(edit self, names: [Text], separator: Str) {
   for at, name in names {
     if at > 0 { @add(separator) }
-    @blank()
-    @add(name)
-    @blank()
+    @padded(name)
   }
 }
 
@@ -137,7 +152,7 @@ fn Typist.word(edit self, word: Word) {
   @new_line()
   @is_in_row = true
   for row in word.rows {
-    @add_any([" ", "  ", "\t"])
+    @add_any(spaces)
     if row.options is some(listed) { @options(word.choice, listed) } else { @add("else") }
     @add(":")
     @blank()
@@ -181,9 +196,8 @@ fn Typist.text(edit self, text: Str) {
   for char in text.chars {
     if not char.is_space() { @note_spot() }
     match char {
-      ' ' | '\n' if @is_in_row => @add_any([" ", "\t "])
-      ' ' => @add_any([" ", " ", "  ", "\t", "\u{a0}"])
-      '\n' => @new_line()
+      '\n' if not @is_in_row => @new_line()
+      ' ' | '\n' => @add_any(spaces)
       '[' | ']' | '{' | '}' | '<' | '>' | '|' | '#' | '\\' => @add("\\{char}")
       else => @add("{char}")
     }
