@@ -31,6 +31,8 @@
 - A name has to be declared before it's used. `and`, `or`, `not`, `is` and `else` can't be names.
 - `and` binds more tightly than `or`.
 - A line ends at any of Unicode's line breaks, such as a lone CR or a word processor's soft return.
+- Every kind of space is alike, including a no-break one. Those at the ends of a row or of a
+  recording's name aren't part of it, and nor is a byte-order mark at the start of a line.
 - A `#` that doesn't begin a line is an error unless it's escaped, so that no comment gets spoken and
   no words get dropped.
 - Branches, tones and parentheses can nest 500 deep. Deeper is an error, and not a crash. With

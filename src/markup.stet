@@ -94,7 +94,7 @@ fn add_piece(edit passages: List<Passage>, take piece: Piece, at: Size) {
 
 fn read_piece(edit input: Scanner) -> Piece {
   if eat_command(edit input, "pause") { return :pause(read_pause(edit input)) }
-  if input.eat("\n") or not input.eat_chars_while(is_blank).is_empty() { return :space }
+  if input.eat("\n") or not input.eat_chars_while(source.is_blank).is_empty() { return :space }
 
   at = input.offset()
   if input.eat(`\`) {
@@ -120,8 +120,6 @@ fn read_piece(edit input: Scanner) -> Piece {
     char => "to say this mark, write \\{char}"
   })
 }
-
-fn is_blank(char: Char) -> Bool { char.is_space() and char != '\n' }
 
 fn is_control(char: Char) -> Bool { unicode.category(char).label == "Cc" }
 

@@ -2,6 +2,7 @@
 // each.
 
 import scan { Scanner }
+import unicode
 import ./drafting
 import ./markup { Scope }
 import ./phrase { Phrase, Piece, Stretch }
@@ -13,8 +14,9 @@ pub fn parse(file: Str) -> Recordings {
   var input = scan.new(text), found = Recordings()
   while input.skip_to_token() is not none {
     at = input.offset()
-    name = input.eat_chars_while(char => not (char == ':' or char.is_unsafe_to_print())).trim()
-    if name.is_empty() or not input.eat(":") {
+    name = unicode.trim(input.eat_chars_while(char => char is not ':' | '\n'))
+    is_unprintable = name.char_list().any(char => char.is_unsafe_to_print())
+    if name.is_empty() or is_unprintable or not input.eat(":") {
       fail input.error_at(at, "expected a recording's name, a colon and its words")
     }
 

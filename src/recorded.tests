@@ -29,6 +29,7 @@ test "a mistake is named and placed" {
   (text, message) = each(
     ("Hello\nb: Bye", "expected a recording's name, a colon and its words"),
     (": Hello", "expected a recording's name, a colon and its words"),
+    ("b\u{1b}: Bye", "expected a recording's name, a colon and its words"),
     ("b:", "expected the recording's words"),
     ("a: Bye", "a is already the name of a different recording"),
     ("b: One | two", "a recording has no cuts"),

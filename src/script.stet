@@ -113,7 +113,8 @@ fn read_word(edit input: Scanner, edit scope: Scope) {
 // Moves to the next line that isn't empty, if that one is indented.
 fn eat_row_start(edit input: Scanner) -> Bool {
   var ahead = input
-  if ahead.eat_while("\n").is_empty() or ahead.peek() is not some(' ' | '\t') { return false }
+  if ahead.eat_while("\n").is_empty() { return false }
+  if ahead.eat_chars_while(source.is_blank).is_empty() { return false }
   input = ahead
   true
 }

@@ -3,16 +3,15 @@
 import scan { Scanner }
 import unicode
 
-const blanks = ascii_set(" \t")
-
 // Returns the text without comments, with the same line numbers, and with LF for each line break.
-pub fn clean(file: Str) -> Text {
-  text = file.trim_prefix("\u{feff}").replace("\r\n", "\n")
-  lines = unicode.split_where(text, is_line_break).map(line => {
-    if line.trim_start().starts_with("#") { "" } else { line.trim_end() }
-  })
+pub fn clean(text: Str) -> Text {
+  unicode.split_where(text.replace("\r\n", "\n"), is_line_break).map(clean_line).join("\n")
+}
 
-  lines.join("\n")
+fn clean_line(typed: Str) -> Str {
+  line = typed.trim_prefix("\u{feff}")  // Files that were joined each bring a byte-order mark.
+  if unicode.trim(line).starts_with("#") { return "" }
+  unicode.split_suffix_where(line, is_blank).0
 }
 
 // These are all of Unicode's, since text is often pasted from a word processor.
@@ -20,7 +19,10 @@ fn is_line_break(char: Char) -> Bool {
   char is '\n' | '\r' | '\u{b}' | '\u{c}' | '\u{85}' | '\u{2028}' | '\u{2029}'
 }
 
-pub fn skip_blanks(edit input: Scanner) { input.skip_while(blanks) }
+// Any kind of space within a line.
+pub fn is_blank(char: Char) -> Bool { char.is_space() and not is_line_break(char) }
+
+pub fn skip_blanks(edit input: Scanner) { _ = input.eat_chars_while(is_blank) }
 
 // Consumes `mark` if it comes next on this line.
 pub fn eat_mark(edit input: Scanner, mark: Str) -> Bool {
