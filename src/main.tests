@@ -91,6 +91,15 @@ test "a file that can't be read, or a wrong command line, exits with 2" with sce
   })
 }
 
+test "a second --recorded is refused, so that neither file is ignored" with scenarios {
+  with_tool(() => {
+    write_file("may", "a: Hello.")
+    write_file("june", "b: <soft>Hello.</soft>")
+    ran = run_command("todo small --recorded may --recorded june")
+    expect ran.stdout == "" and ran.exit_code == 2 and ran.stderr.contains("--recorded")
+  })
+}
+
 test "existing recordings are marked, and played by their own names" with scenarios {
   with_tool(() => {
     write_file("have", "hi.wav: Hello.\nunused.wav: <warm>Hello.</warm>")
