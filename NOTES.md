@@ -42,4 +42,5 @@
   text. `todo` and the JSON keep them, and they count as part of the words.
 - If the `--recorded` file lists a phrase twice, its first name is used. One name for two phrases is an
   error, and so is a recording with a cut, or with a pause at either end.
+- `--recorded` can be given only once. To use several lists, join them into one file.
 - Existing recordings that the script doesn't need aren't listed.

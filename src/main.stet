@@ -89,7 +89,7 @@ fn run(options: Options) -> Text {
 }
 
 fn main() -> u8 {
-  options = cli.read<Options>("reclist") catch e { return cli.report(e) }
+  options = cli.read<Options>("reclist", reject_repeats: true) catch e { return cli.report(e) }
   output = run(options) catch e {
     return match e {
       Mistake(mistake) => io.report(1, system.unquoted_line(mistake.message))
