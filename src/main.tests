@@ -82,6 +82,18 @@ test "branches, tones and parentheses nest 500 deep, and no deeper" with scenari
   })
 }
 
+test "--json takes a never line that's nested 500 deep" with scenarios {
+  with_tool(() => {
+    rule = "{"(a is b or a is b and ".repeat(500)}a is b{")".repeat(500)}"
+    write_file("deep", "choice a: b, c\nnever {rule}\nscript")
+    chose = `{"chose":{"choice":"a","options":["b"]}}`
+    opening = `{"any":[` + chose + `,{"all":[` + chose + ","
+    nested = opening.repeat(500) + chose + "]}]}".repeat(500)
+    expect run_command("compile deep --json")
+      == printing(`{"choices":{"a":["b","c"]},"never":[` + nested + `],"recordings":[],"steps":[]}`)
+  })
+}
+
 test "a file that can't be read, or a wrong command line, exits with 2" with scenarios {
   with_tool(() => {
     expect run_command("compile none") == failing(2, `reclist: "none": no such file or folder`)
