@@ -35,8 +35,7 @@
   recording's name aren't part of it, and nor is a byte-order mark at the start of a line.
 - A `#` that doesn't begin a line is an error unless it's escaped, so that no comment gets spoken and
   no words get dropped.
-- Branches, tones and parentheses can nest 500 deep. Deeper is an error, and not a crash. With
-  `--json`, a `never` line can get that error sooner.
+- Branches, tones and parentheses can nest 500 deep. Deeper is an error, and not a crash.
 - A substitution is warned of only if no listener comes to it, and one of its rows isn't blank.
 - The tables that `compile` and `play` print leave out or replace marks that change the direction of
   text. `todo` and the JSON keep them, and they count as part of the words.

@@ -1,23 +1,22 @@
 // A compiled program as JSON, for the app that plays it. README.md describes the format.
 
-import json { Json }
+import json { Json, RawJson }
 import ./conditions { Choice, Condition }
 import ./program { Program }
 
 data Export {
   choices: Map<Text, List<Text>>,
-  never_when: List<Test>,
+  never_when: List<RawJson>,
   recordings: List<Recording>,
   steps: List<Step>,
 }
 
 data Recording { name: Text, words: Text, reused: Bool }
-data Step { when: Test, play: Text? = none, pause_ms: Int? = none }
+data Step { when: RawJson, play: Text? = none, pause_ms: Int? = none }
 data Chose { choice: Text, options: List<Text> }
-type Test = chose(Chose) | opposite(Test) | all(List<Test>) | any(List<Test>)
 
 Export is Json { never_when as "never" }
-Test is Json { opposite as "not" }
+Chose is Json
 
 pub fn to_json(program: Program) -> Text {
   list = program.recordings
@@ -36,17 +35,21 @@ pub fn to_json(program: Program) -> Text {
     }),
   }
 
-  "{json.encode_deep(export)}\n"
+  "{json.encode(export)}\n"
 }
 
-fn test_for(condition: Condition, choices: [Choice]) -> Test {
-  match condition {
+// This is written a level at a time, since a script can nest deeper than `json.encode_deep` allows.
+fn test_for(condition: Condition, choices: [Choice]) -> RawJson {
+  object = json.object()
+  test = match condition {
     :chose(choice, options) => {
       names = options.map(option => choices[choice].options[option])
-      :chose(Chose { choice: choices[choice].name, options: names })
+      object.put("chose", Chose { choice: choices[choice].name, options: names })
     }
-    :opposite(inner) => :opposite(test_for(inner, choices))
-    :all_of(parts) => :all(parts.map(part => test_for(part, choices)))
-    :any_of(parts) => :any(parts.map(part => test_for(part, choices)))
+    :opposite(inner) => object.json("not", test_for(inner, choices))
+    :all_of(parts) => object.json_list("all", parts.map(part => test_for(part, choices)))
+    :any_of(parts) => object.json_list("any", parts.map(part => test_for(part, choices)))
   }
+
+  test.finish_raw()
 }

@@ -41,13 +41,9 @@ fn read_file<T: Owned>(file: cli.File, parse: fn(Str) -> T fails scan.ParseError
   parse(text) catch e {
     fail match e {
       scan.ParseError(at) => Mistake { message: "{file}:{at.line}:{at.column}: {at.message}" }
-      TooDeep(_) => nested_too_deeply(file)
+      TooDeep(_) => Mistake { message: "{file}: marks or parentheses are nested too deeply" }
     }
   }
-}
-
-fn nested_too_deeply(file: cli.File) -> Mistake {
-  Mistake { message: "{file}: marks or parentheses are nested too deeply" }
 }
 
 fn compile(file: cli.File, recorded_file: cli.File?) -> Program {
@@ -77,8 +73,7 @@ fn run(options: Options) -> Text {
   match options.command {
     :compile(file, format) => {
       compiled = compile(file, options.recorded)
-      if not format.json { return report.full(compiled) }
-      export.to_json(compiled) catch TooDeep(_) { fail nested_too_deeply(file) }
+      if format.json { export.to_json(compiled) } else { report.full(compiled) }
     }
     :todo(file) => recorded.written(compile(file, options.recorded).recordings.to_record())
     :play(file, given) => {
