@@ -152,6 +152,15 @@ test "play prints what one listener hears" with scenarios {
   })
 }
 
+test "the narrator is shown no junk for a mark that sets the direction of text" with scenarios {
+  with_tool(() => {
+    write_file("mixed", "script\nשלום \u{2066}Calm\u{2069}")
+    write_file("have", "hi: שלום \u{2066}Calm\u{2069}")
+    expect run_command("compile mixed --recorded have").stdout.lines()[1] == "reuse  hi  שלום Calm"
+    expect run_command("play mixed --recorded have") == printing("play  hi  שלום Calm")
+  })
+}
+
 test "play refuses a listener that the script doesn't cover" with scenarios {
   with_tool(() => {
     for (given, message) in [
