@@ -37,8 +37,8 @@
   no words get dropped.
 - Branches, tones and parentheses can nest 500 deep. Deeper is an error, and not a crash.
 - A substitution is warned of only if no listener comes to it, and one of its rows isn't blank.
-- The tables that `compile` and `play` print leave out or replace marks that change the direction of
-  text. `todo` and the JSON keep them, and they count as part of the words.
+- The tables that `compile` and `play` print leave out marks that change the direction of text.
+  `todo` and the JSON keep them, and they count as part of the words.
 - If the `--recorded` file lists a phrase twice, its first name is used. One name for two phrases is an
   error, and so is a recording with a cut, or with a pause at either end.
 - `--recorded` can be given only once. To use several lists, join them into one file.

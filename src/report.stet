@@ -2,7 +2,7 @@
 
 import unicode
 import ./conditions { Condition }
-import ./phrase
+import ./phrase { Phrase }
 import ./program { Action, Program }
 
 pub fn full(program: Program) -> Text { "{recording_list(program)}\n{playback_program(program)}" }
@@ -12,7 +12,7 @@ pub fn playback(program: Program, listener: [Int]) -> Text {
   columns(program.actions_for(listener).map(action => {
     action_row(
       action,
-      if action is :play(name) { program.recordings.needed[name].written() } else { "" },
+      if action is :play(name) { shown(program.recordings.needed[name]) } else { "" },
     )
   }))
 }
@@ -21,7 +21,7 @@ fn recording_list(program: Program) -> Text {
   list = program.recordings
   new_count = list.to_record().size
   rows = list.needed.map((name, said) => {
-    row(if list.existing.has(name) { "reuse" } else { "record" }, name, said.written())
+    row(if list.existing.has(name) { "reuse" } else { "record" }, name, shown(said))
   })
 
   "RECORDING LIST: {new_count} to record, {rows.size - new_count} to reuse\n{columns(rows)}"
@@ -41,6 +41,12 @@ fn playback_program(program: Program) -> Text {
   })
 
   out + columns(rows)
+}
+
+// Marks that set the direction of text are left out, since a table would print some as U+FFFD.
+fn shown(said: Phrase) -> Text {
+  written = said.written()
+  unicode.split_where(written, char => char.is_unsafe_to_print()).join("")
 }
 
 fn action_row(action: Action, remark: Str) -> List<Text> {
