@@ -60,6 +60,7 @@ test "a mistake is named and placed" {
     ("never time is am", 3, `there is no choice called "time"`),
     ("word aim by goal\n  sleep/calm: rest\nscript", 3, "aim has no row for focus"),
     ("word aim by goal\n  else: rest\n  calm: be", 5, `"calm" is given twice`),
+    ("word aim by goal\n  else: rest\n  else: be", 5, `"else" is given twice`),
     ("word aim goal", 3, `expected "by"`),
     ("word goal by goal", 3, `"goal" is given twice`),
     ("word aim by goal\n  else: \{aim}", 4, `there is no word or choice called "aim"`),
