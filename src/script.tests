@@ -49,6 +49,23 @@ test "no kind of space at the ends of a row is part of it" {
   expect told("word s by goal\n else:{space}s{space}\nscript\nbreath\{s}.")[0] == "breaths."
 }
 
+test "a word is accepted just if each option has one row, and no row follows an else" {
+  labels = List.filled_by(each(0..=4), _ => each("sleep", "focus", "calm", "sleep/calm", "else"))
+  named = labels.flat_map(label => label.split('/').list())
+  is_complete = if labels.find("else") is some(at) {
+    at == labels.size - 1
+  } else {
+    named.size == 3
+  }
+
+  text = "{header}word aim by goal\n{labels.map(label => " {label}: be\n").join("")}script"
+  if is_complete and Set.of(named).size == named.size {
+    _ = parse(text)
+  } else {
+    expect parse(text) fails scan.ParseError { .. }
+  }
+}
+
 test "a mistake is named and placed" {
   (text, line, message) = each(
     ("Hello", 3, `expected "choice", "tones", "never", "word" or "script"`),
