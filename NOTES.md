@@ -36,6 +36,7 @@
 - A `#` that doesn't begin a line is an error unless it's escaped, so that no comment gets spoken and
   no words get dropped.
 - Branches, tones and parentheses can nest 500 deep. Deeper is an error, and not a crash.
+- A word can have one `else` row, which comes last. It's allowed even if no option is left for it.
 - A substitution is warned of only if no listener comes to it, and one of its rows isn't blank.
 - The tables that `compile` and `play` print leave out marks that change the direction of text.
   `todo` and the JSON keep them, and they count as part of the words.

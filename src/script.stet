@@ -87,9 +87,9 @@ fn read_word(edit input: Scanner, edit scope: Scope) {
   if not source.eat_keyword(edit input, "by") { fail input.error(`expected "by"`) }
   choice = conditions.read_choice(edit input, scope.choices)
   var is_covered = List.filled(scope.choices[choice].options.size, false)
-  var spoken = List<Passage>()
+  var spoken = List<Passage>(), has_else = false
   while eat_row_start(edit input) {
-    options = read_row_options(edit input, scope.choices[choice], edit is_covered)
+    options = read_row_options(edit input, scope.choices[choice], edit is_covered, edit has_else)
     source.expect_mark(edit input, ":")
     source.skip_blanks(edit input)
     var row = markup.read(edit input, scope, :rest_of_line)
@@ -120,9 +120,16 @@ fn eat_row_start(edit input: Scanner) -> Bool {
 }
 
 // Reads `sleep/calm`, or `else` for all the options that have no row yet.
-fn read_row_options(edit input: Scanner, choice: Choice, edit is_covered: List<Bool>) -> List<Int> {
+fn read_row_options(
+  edit input: Scanner,
+  choice: Choice,
+  edit is_covered: List<Bool>,
+  edit has_else: Bool,
+) -> List<Int> {
   var options = List<Int>()
+  at = input.offset()
   if source.eat_keyword(edit input, "else") {
+    if replace(edit has_else, true) { fail repeated(input, Name { text: "else", at }) }
     for option, edit covered in is_covered {
       if not replace(edit covered, true) { options.push(option) }
     }
