@@ -62,6 +62,9 @@ test "a recording is wordless just if it has no letter or digit" (seed: u64) {
 }
 
 test "a number or a word in any alphabet is something to say" {
-  needed = program.compile(script.parse("script\n3. | ようこそ | … | ?!"), Map()).recordings.needed
+  needed = program.compile(
+    script.parse("script\n3. | ½ | Ⅷ | 〇 | ようこそ | … | ?!"),
+    Map(),
+  ).recordings.needed
   expect wordless(needed).map((_, said) => said.plain()) == ["…", "?!"]
 }
