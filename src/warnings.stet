@@ -38,5 +38,7 @@ pub fn wordless(recordings: Recordings) -> Recordings {
 }
 
 fn has_words(said: Phrase) -> Bool {
-  said.plain().char_list().any(char => unicode.is_letter(char) or unicode.is_digit(char))
+  said.plain().char_list().any(char => unicode.is_letter(char) or is_numeral(char))
 }
+
+fn is_numeral(char: Char) -> Bool { unicode.category(char).label.starts_with("N") }
