@@ -2,8 +2,9 @@
 # Runs the built program on scripts that are far larger than a real welcome.
 set -eu
 
+# Each case takes a second or two at most, so only work that has blown up reaches the limit.
 expect_summary() {
-  "$PROGRAM" compile "$@" > out
+  timeout 30 "$PROGRAM" compile "$@" > out
   [ "$(head -n 1 out)" = "RECORDING LIST: $summary" ] || { head -n 1 out; exit 1; }
 }
 
@@ -39,3 +40,7 @@ summary="8192 to record, 0 to reuse" expect_summary uncut
 printf 'choice name: %s\nchoice time: morning, evening\nscript\nGood {time}, {name}.\n' \
   "$(seq -s ', ' -f 'n%g' 500)" > names
 summary="1000 to record, 0 to reuse" expect_summary names
+
+# A long stretch of comments before the first word.
+{ echo script; yes '# An old draft' | head -n 500000; echo Hello.; } > commented
+summary="1 to record, 0 to reuse" expect_summary commented
