@@ -41,6 +41,8 @@ printf 'choice name: %s\nchoice time: morning, evening\nscript\nGood {time}, {na
   "$(seq -s ', ' -f 'n%g' 500)" > names
 summary="1000 to record, 0 to reuse" expect_summary names
 
-# A long stretch of comments before the first word.
-{ echo script; yes '# An old draft' | head -n 500000; echo Hello.; } > commented
-summary="1 to record, 0 to reuse" expect_summary commented
+# A long stretch of each kind of line that has no branch, substitution or tone.
+for line in '# An old draft' '' 'om' '\#' '|' '[pause 1s]'; do
+  { echo script; yes "$line" | head -n 500000; echo Hello.; } > long
+  summary="1 to record, 0 to reuse" expect_summary long
+done
