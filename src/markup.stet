@@ -84,7 +84,8 @@ fn read_block(edit input: Scanner, scope: Scope, extent: Extent) -> List<Passage
 fn add_piece(edit passages: List<Passage>, take piece: Piece, at: Size) {
   if edit passages.last() is some(last) and last.when == Condition.always() {
     if edit last.content is :say(pieces) {
-      if pieces.all(earlier => earlier is :space) { last.at = at }
+      if piece is :space and pieces.last() is some(:space) { return }
+      if pieces is [:space] { last.at = at }
       return pieces.push(piece)
     }
   }
