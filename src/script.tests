@@ -66,6 +66,13 @@ test "a word is accepted just if each option has one row, and no row follows an 
   }
 }
 
+test "a row for each day that says the day doesn't make a passage for each pair of days" {
+  days = List.filled_by(365, day => "{day + 1}")
+  rows = days.map(day => " {day}: Day \{day}, tip {day}.\n").join("")
+  script = parse("choice day: {days.join(", ")}\nword tip by day\n{rows}script\n\{tip}")
+  expect script.passages.size <= 5 * days.size
+}
+
 test "a mistake is named and placed" {
   (text, line, message) = each(
     ("Hello", 3, `expected "choice", "tones", "never", "word" or "script"`),
