@@ -73,6 +73,25 @@ test "a row for each day that says the day doesn't make a passage for each pair 
   expect script.passages.size <= 5 * days.size
 }
 
+test "however words on one choice are built on each other, their passages only add up" {
+  forms = [
+    " sleep: @ a\n focus: @ b\n calm: @ c",
+    " sleep: <soft>@</soft> |\n else: @",
+    " else: [if goal is sleep] @ a [else if goal is calm] @ b [else] @ [end]",
+    " else: [if not goal is focus] @ [end] [if goal is not sleep and goal is focus] @ [end]",
+  ]
+
+  chosen = [forms[each(0..4)], forms[each(0..4)]]
+  var text = "{header}word w0 by goal\n else: be\n"
+  for n in 1..=10 {
+    text.add("word w{n} by goal\n{chosen[n % 2].replace("@", "\{w{n - 1}}")}\n")
+  }
+
+  passages = parse("{text}script\n\{w10}").passages
+  reached = passages.count(passage => [0, 1, 2].any(goal => passage.when.holds([goal])))
+  expect passages.size <= 2 * reached
+}
+
 test "a mistake is named and placed" {
   (text, line, message) = each(
     ("Hello", 3, `expected "choice", "tones", "never", "word" or "script"`),
