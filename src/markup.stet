@@ -2,6 +2,7 @@
 
 import scan { Scanner }
 import unicode
+import ./audiences { Diagram }
 import ./conditions { Choice, Condition }
 import ./phrase { Piece, Run, Seconds }
 import ./source
@@ -11,6 +12,10 @@ pub type Content = say(List<Piece>) | cut
 // A listener's script is the passages whose conditions hold for them. `at` is an offset in the
 // source.
 pub data Passage { when: Condition, content: Content, at: Size }
+
+pub fn Passage.is_blank(self) -> Bool {
+  @content is :say(pieces) and pieces.all(piece => piece is :space)
+}
 
 // The names that the text may use. If `tones` is none, any tone is allowed.
 pub data Scope {
@@ -33,12 +38,45 @@ pub fn read(edit input: Scanner, scope: Scope, extent: Extent) -> List<Passage> 
 }
 
 // Keeps the passages for just the listeners who meet `condition`.
+//
+// A substitution's rows all have its place. Those that the condition rules out are dropped, or they
+// would multiply with each word that uses the last. But a place keeps its first passage that's
+// blank and its first that isn't, so that it can be warned of.
 pub fn only_if(take passages: List<Passage>, condition: Condition) -> List<Passage> {
-  for edit passage in passages {
-    passage.when = :all_of([condition, replace(edit passage.when, Condition.always())])
+  claim every listener: [Int] {
+    contents_for(result, listener)
+      == if condition.is_met(listener) { contents_for(old passages, listener) } else { [] }
   }
 
-  passages
+  var diagram = Diagram.new(), kept = List<Passage>(), seen = Set<(Size, Bool)>()
+  audience = diagram.meeting(condition)
+  for index, passage in take passages {
+    invariant diagram.knows(audience)
+    invariant every listener: [Int] {
+      diagram.includes(audience, listener) == condition.is_met(listener)
+    }
+
+    invariant every listener: [Int] {
+      contents_for(kept, listener)
+        == if condition.is_met(listener) {
+          contents_for((old passages)[..index], listener)
+        } else {
+          []
+        }
+    }
+
+    is_first = seen.add((passage.at, passage.is_blank()))
+    if is_first or diagram.both(diagram.meeting(passage.when), audience) is not :nobody {
+      Passage { when, content, at } = take passage
+      kept.push(Passage { when: :all_of([condition, when]), content, at })
+    }
+  }
+
+  kept
+}
+
+pub spec fn contents_for(passages: [Passage], listener: [Int]) -> [Content] {
+  passages.filter(passage => passage.when.is_met(listener)).map(passage => passage.content)
 }
 
 fn has_ended(input: Scanner, extent: Extent) -> Bool {

@@ -3,7 +3,6 @@
 import scan
 import unicode
 import ./audiences { Diagram }
-import ./markup { Passage }
 import ./phrase { Phrase }
 import ./recordings { Recordings }
 import ./script { Script }
@@ -22,14 +21,10 @@ pub fn unheard(script: Script) -> List<scan.Position> {
   }
 
   lines = scan.LineIndex.new(script.text)
-  missed = script.passages.filter(passage => not reached.has(passage.at) and not is_blank(passage))
+  missed = script.passages.filter(passage => not reached.has(passage.at) and not passage.is_blank())
   var places = missed.map(passage => lines.position(passage.at))
   places.dedup_by(place => place.line)
   places
-}
-
-fn is_blank(passage: Passage) -> Bool {
-  passage.content is :say(pieces) and pieces.all(piece => piece is :space)
 }
 
 // The recordings that are only punctuation, as after a cut that comes just before a full stop.
