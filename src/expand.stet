@@ -119,6 +119,8 @@ fn advance(
   var next = Groups<Piece>()
   for at, (draft, group) in drafts.into_list() {
     invariant diagram.extends(old diagram) and are_known(diagram, next)
+
+    // Sorting the listeners again brings in nobody new, and leaves no group empty.
     invariant every whole: Audience {
       if (old diagram).knows(whole) and are_parts_of(old diagram, old drafts, whole) {
         are_parts_of(diagram, next, whole)
