@@ -75,7 +75,8 @@ fn RecordingList.unused_name(self, said: Phrase) -> Text {
 }
 
 // A name comes from its phrase and not from a counter. So if the script is edited while the
-// narrator works from an older list, no finished file gets played in place of other words.
+// narrator works from an older list, a finished file's name doesn't pass to other words, unless
+// their hashes collide.
 fn usual_name(said: Phrase) -> Text {
   digest = codec.hex(sha256.sha256(said.written())).first_bytes(8)
   var letters = ""
