@@ -1,39 +1,39 @@
 # Notes
 
 ## Open questions about the spec
-- **Must every permitted cut be used?** Here it is. Leaving one out can save a take, but it never
-  saves a word, and short phrases are likelier to survive the next edit of the script. So an existing
-  recording that spans a cut isn't reused.
-- **Is a pause also a cut?** Here it isn't. A pause beside a cut is silence that the app plays. A
-  pause between two words of a phrase is part of the recording, and the narrator has to keep it.
-- **Do capitals and punctuation count as part of the words?** Here they do, since "Ready?" isn't read
-  like "Ready." That may cost a recording, but can't put a wrong one in a listener's ear.
-- **Should new names have a longer hash?** It has 32 bits, so two drafts of a script can give one name
-  to different words, as with "Now count to 6673" and "Now count to 93372", or "ねいとせち" and
-  "うしなてあ". Among 300 phrases with no Latin letters, the chance is about 1 in 100,000. It can't
-  happen to a name that's in the `--recorded` file. 64 bits would end it in practice, but would rename
-  every recording that isn't in such a file.
-- **Are invisible characters part of the words?** Here they are. So a pasted soft hyphen, zero-width
-  space or direction mark makes a second recording that looks just like the first. Ignoring them would
-  save that take, but some of them, such as Persian's non-joiner, are part of a word's spelling.
-- **Is a tone inside itself a stronger tone?** Here `<soft><soft>x</soft></soft>` doesn't match
-  `<soft>x</soft>`, so a soft word that's substituted into a soft passage can cost a second recording.
-  The alternative is to count each tone once.
+None.
 
 ## Rules that must always hold
 1. Every listener hears exactly the words that the script gives them, in their tones, with the
    script's pauses.
-2. Recordings are joined only where the writer allowed a cut.
+2. A listener's recordings are joined only where the writer allowed that listener a cut.
 3. Two phrases share a recording only if their words, tone marks and inner pauses all match. The same
-   goes for reusing an existing recording.
-4. Nothing is recorded twice: matching phrases share one recording, and an existing one is reused.
-5. Nothing is recorded that no possible listener would hear.
+   goes for reusing an existing recording, whether for one phrase or, with `--span`, for several.
+4. Nothing is recorded twice: matching phrases share one recording, and a phrase that has an existing
+   one gets no new one.
+5. Nothing is listed that no possible listener would hear.
 6. A recording's name never stands for two different phrases, in one run and its `--recorded` file.
-   Beyond those, see the question about the hash.
+7. `--span` never costs a take: all that it leaves to record would be recorded without it too.
+8. With `--span`, a listener whose whole playback can be made from existing recordings is played no
+   new one. So once `todo`'s lines are added to the `--recorded` file, `todo` prints nothing.
 
 ## Other rules that a user would notice
-- A new recording's name is its first words and a hash of its phrase, so it stays the same when the
-  script is edited. If an existing or earlier recording has that name for other words, it gets `-2`.
+- Every permitted cut is used, except where `--span` plays an existing recording across it. A new
+  recording is always played for one phrase.
+- With `--span`, an existing recording fits a run of a listener's whole phrases if it matches what they
+  would be with a space in place of each cut. So it has each pause between them, which the app doesn't
+  play again. Pauses before and after the run are still played as silence.
+- `--span` settles each listener's playback alone. It takes the way that plays new recordings the
+  fewest times, then the one that plays any recordings the fewest times, and then the one whose
+  recording covers more phrases at the first place where they differ.
+- A spanning recording is listed once, as reused. A phrase that it covers is listed too only if some
+  listener is still played that phrase by itself. The list is in the order of the steps' first uses.
+- A pause isn't a cut.
+- Capitals and punctuation count as part of the words. So do invisible characters, such as a soft
+  hyphen or a zero-width space.
+- A tone inside itself differs from that tone alone: `<a><a>x</a></a>` doesn't match `<a>x</a>`.
+- A new recording's name is its first words and a 32-bit hash of its phrase, so it stays the same when
+  the script is edited. If an existing or earlier recording has that name for other words, it gets `-2`.
 - Tone marks match if each letter has the same tones in the same order. So `<a>x</a> <a>y</a>` matches
   `<a>x y</a>`, but `<a><b>x</b></a>` doesn't match `<b><a>x</a></b>`.
 - Pauses in a row stay separate, and aren't added up. A pause is above 0 and in whole milliseconds.
