@@ -24,6 +24,17 @@ pub fn extend(edit draft: List<Piece>, pieces: [Piece]) {
   }
 }
 
+// The draft and then the cue, with a space in place of the cut between them. The result has a
+// phrase's form, so it's the same wherever the cuts were.
+pub fn across_cut(draft: [Piece], cue: Cue) -> List<Piece> {
+  pieces: List<Piece> = match cue {
+    :say(said) => said.pieces
+    :pause(length) => [:pause(length)]
+  }
+
+  phrase.join_runs(draft + [:space] + pieces)
+}
+
 pub spec fn Cue.clip(self) -> Clip {
   match self {
     :say(said) => said.sounds()

@@ -108,7 +108,7 @@ fn pauses_in(pieces: [Piece]) -> List<Seconds> {
 }
 
 // Joins neighbors that have the same tones, and keeps a space only where it parts two runs.
-fn join_runs(pieces: [Piece]) -> List<Piece> {
+pub fn join_runs(pieces: [Piece]) -> List<Piece> {
   claim sounds_of(result) == sounds_of(pieces) and is_joined(result)
   claim if pieces.first() is some(:text(_)) { result.first() is some(:text(_)) }
   claim if pieces.last() is some(:text(_)) { result.last() is some(:text(_)) }
