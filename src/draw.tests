@@ -73,6 +73,35 @@ pub fn studio(seed: u64, drawn: Sample) -> Studio {
   takes
 }
 
+// A sample that goes on with more short phrases, so that recordings have more cuts to span.
+pub fn choppy_sample(seed: u64) -> Sample {
+  var rng = random.new(~seed), drawn = sample(seed)
+  for _ in 0..rng.below(9) {
+    drawn.nodes.append([:cut, :text(one_of(edit rng, texts))])
+    if rng.below(2) == 0 { drawn.nodes.push(node(edit rng, drawn, 1)) }
+  }
+
+  drawn
+}
+
+// Also has runs of some listeners' phrases, which often overlap. A few lack their pauses.
+pub fn spanning_studio(seed: u64, drawn: Sample) -> Studio {
+  var rng = random.new(seed), takes = studio(seed, drawn)
+  for listener in some_of(edit rng, drawn.listeners(), 4) {
+    items = drawn.playback(listener)
+    for start in 0..items.size {
+      run = items[start..].first_items(one_of(edit rng, [2, 2, 2, 3, 3, 4, 5, items.size]))
+      if not model.is_phrase(run[0]) or not model.is_phrase(run[run.size - 1]) { continue }
+
+      var sounds = model.in_one_go(run)
+      if rng.below(6) == 0 { sounds.retain(sound => sound is :word(_)) }
+      if rng.below(2) == 0 { takes["take {takes.size}.wav"] = sounds }
+    }
+  }
+
+  takes
+}
+
 pub fn one_of<T: Copy>(edit rng: Rng, items: [T]) -> T { items[rng.below(items.size)] }
 
 pub fn some_of<T: Copy>(edit rng: Rng, items: [T], count: Int) -> List<T> {

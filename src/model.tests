@@ -207,8 +207,41 @@ pub fn seconds(text: Str) -> Seconds {
 // The phrases that some possible listener hears.
 pub fn Sample.phrases(self) -> Set<List<Sound>> {
   played = @listeners().flat_map(listener => @playback(listener))
-  Set.of(played.filter(sounds => sounds[0] is :word(_)))
+  Set.of(played.filter(sounds => is_phrase(sounds)))
 }
 
 // What each recording says, by its name.
 pub type Studio = Map<Text, List<Sound>>
+
+// What `--span` should play, found by trying every way to play the listener's phrases.
+pub fn Sample.spanned_playback(self, listener: [Int], studio: Studio) -> List<List<Sound>> {
+  items = @playback(listener)
+  takes = Set.of(studio.values())
+  ways = ways_to_play(items, takes)
+  best = ways.min_by(way => {
+    recordings = way.filter(run => is_phrase(run[0]))
+    new_count = recordings.count(run => not takes.has(in_one_go(run)))
+    (new_count, recordings.size, recordings.map(run => -run.count(item => is_phrase(item))))
+  }) else panic("each item can be played by itself")
+
+  best.map(run => in_one_go(run))
+}
+
+// Phrases and silences that come one after another.
+type Run = List<List<Sound>>
+
+fn ways_to_play(items: [List<Sound>], takes: Set<List<Sound>>) -> List<List<Run>> {
+  if items.is_empty() { return [[]] }
+
+  var ways = List<List<Run>>()
+  for size in 1..=items.size {
+    if size > 1 and not takes.has(in_one_go(items[..size])) { continue }
+    for rest in ways_to_play(items[size..], takes) { ways.push([copy items[..size]] + rest) }
+  }
+
+  ways
+}
+
+pub fn is_phrase(sounds: [Sound]) -> Bool { sounds[0] is :word(_) }
+
+pub fn in_one_go(items: [List<Sound>]) -> List<Sound> { items.flat_map(sounds => copy sounds) }

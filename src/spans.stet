@@ -1,0 +1,136 @@
+// Chooses which runs of each listener's phrases are played from one existing recording.
+//
+// It goes through the steps backward, and finds the best way to play the rest from each one. A
+// way's whole cost can depend on every choice. So it keeps just what a step adds to the cost of
+// those after it, which depends on distant choices only where a chain of overlapping recordings
+// reaches them.
+
+import ./audiences { Audience, Diagram }
+import ./catalog { Catalog }
+import ./drafting { Cue }
+import ./phrase { Piece }
+
+// A step, with the possible listeners who take it.
+pub data Turn { audience: Audience, cue: Cue }
+
+// Fewer plays of new recordings is better, and then fewer plays of any.
+data Cost { new_plays: Int = 0, plays: Int = 0 }
+
+Cost is Ordered
+
+// A way to start at some turn: play up to the turn at `end` in one go, and the rest in the best
+// way. That costs `extra` more than the best way to play just what's after the first turn.
+data Way { end: Int, extra: Cost }
+
+// Listeners, by their best way.
+type Ways = Map<Way, Audience>
+
+// For each turn, returns those of its audience whose recording goes on into their next turn.
+pub fn choose(edit diagram: Diagram, turns: [Turn], catalog: Catalog) -> List<Audience> {
+  var best = List.filled(turns.size, Ways())
+  for start in reverse 0..turns.size {
+    best[start] = best_ways(edit diagram, turns, start, best, catalog)
+  }
+
+  var going_on = List<Audience>(), ending = List.filled(turns.size, Audience.nobody)
+  var midway = Audience.nobody
+  for at, turn in turns {
+    for way, group in best[at] {
+      ending[way.end] = diagram.either(ending[way.end], diagram.without(group, midway))
+    }
+
+    going_on.push(diagram.without(turn.audience, ending[at]))
+    midway = diagram.either(diagram.without(midway, turn.audience), going_on[at])
+  }
+
+  going_on
+}
+
+// `later` has the best ways for the turns after `start`.
+fn best_ways(
+  edit diagram: Diagram,
+  turns: [Turn],
+  start: Int,
+  later: [Ways],
+  catalog: Catalog,
+) -> Ways {
+  first = turns[start]
+  var best = Ways()
+  best[Way { end: start, extra: cost_alone(first.cue, catalog) }] = first.audience
+  :say(said) = first.cue else return best
+  if not catalog.goes_on_from(said.pieces) { return best }
+
+  // Those whose run is the start of a recording, by that run and by its extra cost were it a whole
+  // one.
+  var runs = Map<(List<Piece>, Cost), Audience>()
+  runs[(said.pieces, Cost { plays: 1 })] = first.audience
+  for end in start + 1..turns.size {
+    if runs.is_empty() { break }
+    for ((draft, so_far), group) in take_out(edit diagram, edit runs, turns[end].audience) {
+      longer = drafting.across_cut(draft, turns[end].cue)
+      is_whole = catalog.find(longer) is not none
+      is_start = catalog.goes_on_from(longer)
+      if not (is_whole or is_start) { continue }
+
+      // Covering this turn too saves what it would have added.
+      for saved, savers in later[end] {
+        reached = diagram.both(group, savers)
+        extra = so_far.minus(saved.extra)
+        if is_whole { offer(edit diagram, edit best, Way { end, extra }, reached) }
+        if is_start { add(edit diagram, edit runs, (longer, extra), reached) }
+      }
+    }
+  }
+
+  best
+}
+
+fn cost_alone(cue: Cue, catalog: Catalog) -> Cost {
+  :say(said) = cue else return Cost {}
+  Cost { new_plays: if catalog.find(said.pieces) is none { 1 } else { 0 }, plays: 1 }
+}
+
+fn Cost.minus(self, other: Cost) -> Cost {
+  Cost { new_plays: @new_plays - other.new_plays, plays: @plays - other.plays }
+}
+
+// Gives the way to those of `audience` who have no cheaper one. It wins a tie, since it covers more
+// phrases than any that they were offered before.
+fn offer(edit diagram: Diagram, edit best: Ways, way: Way, audience: Audience) {
+  var takers = audience
+  for other, group in best {
+    if other.extra < way.extra { takers = diagram.without(takers, group) }
+  }
+
+  _ = take_out(edit diagram, edit best, takers)
+  add(edit diagram, edit best, way, takers)
+}
+
+fn add<K: Key + Copy>(
+  edit diagram: Diagram,
+  edit groups: Map<K, Audience>,
+  take key: K,
+  audience: Audience,
+) {
+  if audience is :nobody { return }
+  edit group = groups.get_or_insert(key, :nobody)
+  group = diagram.either(group, audience)
+}
+
+// Removes the audience from the groups, and returns its part of each.
+fn take_out<K: Key + Copy>(
+  edit diagram: Diagram,
+  edit groups: Map<K, Audience>,
+  audience: Audience,
+) -> List<(K, Audience)> {
+  var taken = List<(K, Audience)>()
+  for key, edit group in groups {
+    reached = diagram.both(group, audience)
+    if reached is :nobody { continue }
+    taken.push((key, reached))
+    group = diagram.without(group, audience)
+  }
+
+  groups.retain((_, group) => group is not :nobody)
+  taken
+}

@@ -1,0 +1,63 @@
+import ./draw
+import ./expand
+import ./model { Sound }
+import ./recorded
+import ./script
+import ./typist
+
+// The numbers of phrases that each recording covers, in a script with no choices or pauses.
+fn run_sizes(text: Str, recordings: [Str]) -> List<Int> {
+  var diagram = Diagram.new()
+  steps = expand.expand(script.parse("script\n{text}"))
+  turns = steps.map(step => Turn { audience: :everybody, cue: step.cue })
+  catalog = Catalog.new(recorded.parse(recordings.map(words => "{words}: {words}").join("\n")))
+  var sizes = List<Int>(), size = 0
+  for going_on in choose(edit diagram, turns, catalog) {
+    size += 1
+    if going_on is :nobody { sizes.push(replace(edit size, 0)) }
+  }
+
+  sizes
+}
+
+test "fewer plays of new recordings come first" {
+  expect run_sizes("a | b | c | d", ["a b c", "a", "b", "c d"]) == [1, 1, 2]
+
+  // Twice one new recording is worse than once another.
+  expect run_sizes("x | a | b | n | n", ["x a b", "a", "b n n"]) == [1, 1, 3]
+}
+
+test "fewer plays of any recording come next" {
+  expect run_sizes("a | b | c | d", ["a b", "c", "d", "a", "b c d"]) == [1, 3]
+}
+
+test "a tie goes to the longer recording at the first difference" {
+  expect run_sizes("a | b | c", ["b c", "a b"]) == [2, 1]
+  expect run_sizes("a | a | a | a | a", ["a a", "a a a"]) == [3, 2]
+}
+
+test "each listener gets the runs that the model finds by trying every way" (seed: u64) {
+  sample = draw.choppy_sample(seed)
+  if sample.listeners().is_empty() { return }
+
+  studio = draw.spanning_studio(seed, sample)
+  catalog = Catalog.new(recorded.parse(typist.recorded_file(sample, studio)))
+  var diagram = Diagram.new()
+  turns = expand.expand(script.parse(sample.source()))
+    .map(step => Turn { audience: diagram.meeting(step.when), cue: step.cue })
+  going_on = choose(edit diagram, turns, catalog)
+  for listener in sample.listeners() {
+    var heard = List<List<Sound>>(), run = List<Sound>()
+    for at, turn in turns {
+      if not diagram.has(turn.audience, listener) { continue }
+      match turn.cue {
+        :say(said) => run.append(model.sounds_of(said))
+        :pause(length) => run.push(:pause(length))
+      }
+
+      if not diagram.has(going_on[at], listener) { heard.push(replace(edit run, [])) }
+    }
+
+    expect heard == sample.spanned_playback(listener, studio)
+  }
+}
