@@ -74,3 +74,21 @@ pub fn add<T: Key + Copy>(
   earlier = groups.get(key) else Audience.nobody
   groups.put(key, diagram.either(earlier, audience))
 }
+
+// Removes the audience from the groups, and returns its part of each.
+pub fn take_out<K: Key + Copy>(
+  edit diagram: Diagram,
+  edit groups: Map<K, Audience>,
+  audience: Audience,
+) -> Map<K, Audience> {
+  var taken = Map<K, Audience>()
+  for key, edit group in groups {
+    reached = diagram.both(group, audience)
+    if reached is :nobody { continue }
+    taken[key] = reached
+    group = diagram.without(group, audience)
+  }
+
+  groups.retain((_, group) => group is not :nobody)
+  taken
+}

@@ -18,6 +18,7 @@ import ./warnings
 data Options {
   command: Command,
   recorded: cli.File?,  // reuse the recordings that this file lists
+  span: Bool,           // let one of those recordings stand for several phrases in a row
 }
 
 type Command =
@@ -46,15 +47,15 @@ fn read_file<T: Owned>(file: cli.File, parse: fn(Str) -> T fails scan.ParseError
   }
 }
 
-fn compile(file: cli.File, recorded_file: cli.File?) -> Program {
+fn compile(file: cli.File, options: Options) -> Program {
   parsed = read_file(file, text => script.parse(text))
-  existing = if recorded_file is some(list) {
+  existing = if options.recorded is some(list) {
     read_file(list, text => recorded.parse(text))
   } else {
     Recordings()
   }
 
-  compiled = program.compile(parsed, existing) catch expand.NoListeners(_) {
+  compiled = program.compile(parsed, existing, options.span) catch expand.NoListeners(_) {
     fail Mistake { message: "{file}: the \"never\" lines rule out every listener" }
   }
 
@@ -72,12 +73,12 @@ fn compile(file: cli.File, recorded_file: cli.File?) -> Program {
 fn run(options: Options) -> Text {
   match options.command {
     :compile(file, format) => {
-      compiled = compile(file, options.recorded)
+      compiled = compile(file, options)
       if format.json { export.to_json(compiled) } else { report.full(compiled) }
     }
-    :todo(file) => recorded.written(compile(file, options.recorded).recordings.to_record())
+    :todo(file) => recorded.written(compile(file, options).recordings.to_record())
     :play(file, given) => {
-      compiled = compile(file, options.recorded)
+      compiled = compile(file, options)
       report.playback(compiled, answers.listener_for(compiled, given))
     }
   }

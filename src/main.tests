@@ -207,6 +207,165 @@ test "warnings go to standard error, and don't stop the command" with scenarios 
   })
 }
 
+// Runs a command with --span, where the script is in the file "welcome".
+fn run_spanning(command: Str, text: Str, recordings: [Str]) -> CommandResult {
+  write_file("welcome", text)
+  write_file("have", recordings.join("\n"))
+  run_command("{command} --recorded have --span")
+}
+
+test "--span plays the pauses around a run, and not those inside it" with scenarios {
+  with_tool(() => {
+    text = """
+      tones: soft
+      script
+      [pause 1s] Find a seat, | [pause 2s] <soft>and close | your eyes.</soft> [pause 3s] | Rest.
+      """
+    have = ["seat.wav: Find a seat, [pause 2s] <soft>and close your eyes.</soft>"]
+    expect run_spanning("play welcome", text, have) == printing("""
+      pause  1s
+      play   seat.wav       Find a seat, [pause 2s] <soft>and close your eyes.</soft>
+      pause  3s
+      play   rest-a7589399  Rest.
+      """)
+  })
+}
+
+test "--span still asks for a phrase that only some listeners have covered" with scenarios {
+  with_tool(() => {
+    text = """
+      choice goal: sleep, focus
+      script
+      [if goal is sleep] Lie down, [else] Find a seat, [end] | and close your eyes.
+      """
+    have = ["seat.wav: Find a seat, and close your eyes."]
+    expect run_spanning("todo welcome", text, have) == printing("""
+
+      lie-down-458e270d: Lie down,
+      and-close-your-abda464a: and close your eyes.
+      """)
+  })
+}
+
+test "--span uses no recording with the wrong pauses or tones, or with part of a phrase"
+    with scenarios {
+  with_tool(() => {
+    text = "tones: soft\nscript\nBreathe in, [pause 1s] | [pause 1s] and out. Rest now."
+    have = [
+      "none.wav: Breathe in, and out. Rest now.",
+      "sum.wav: Breathe in, [pause 2s] and out. Rest now.",
+      "tone.wav: Breathe in, [pause 1s] [pause 1s] and out. <soft>Rest now.</soft>",
+      "part.wav: Breathe in, [pause 1s] [pause 1s] and out.",
+    ]
+    expect run_spanning("todo welcome", text, have) == printing("""
+
+      breathe-in-d168e777: Breathe in,
+      and-out-rest-3b1c13ee: and out. Rest now.
+      """)
+  })
+}
+
+test "--span keeps a pause that only this listener has" with scenarios {
+  with_tool(() => {
+    text = """
+      choice experience: new, returning
+      script
+      Welcome. | [if experience is new] [pause 2s] | [end] Sit down, | and rest.
+      """
+    have = ["all.wav: Welcome. Sit down, and rest.", "sit.wav: Sit down, and rest."]
+    expect run_spanning("play welcome experience=new", text, have) == printing("""
+      play   welcome-3fc2118d  Welcome.
+      pause  2s
+      play   sit.wav           Sit down, and rest.
+      """)
+  })
+}
+
+test "--span plays the fewest new recordings, and not the longest one" with scenarios {
+  with_tool(() => {
+    text = "script\nWelcome. | Sit down. | Breathe. | Rest."
+    have = [
+      "long.wav: Welcome. Sit down. Breathe.",
+      "welcome.wav: Welcome.",
+      "sit.wav: Sit down.",
+      "end.wav: Breathe. Rest.",
+    ]
+    expect run_spanning("play welcome", text, have) == printing("""
+      play  welcome.wav  Welcome.
+      play  sit.wav      Sit down.
+      play  end.wav      Breathe. Rest.
+      """)
+  })
+}
+
+test "--span plays the fewest recordings, and lists no phrase that they cover" with scenarios {
+  with_tool(() => {
+    text = "script\nWelcome. | Sit down. | Breathe. | Rest."
+    have = [
+      "start.wav: Welcome. Sit down.",
+      "breathe.wav: Breathe.",
+      "rest.wav: Rest.",
+      "welcome.wav: Welcome.",
+      "end.wav: Sit down. Breathe. Rest.",
+    ]
+    expect run_spanning("compile welcome", text, have) == printing("""
+      RECORDING LIST: 0 to record, 2 to reuse
+      reuse  welcome.wav  Welcome.
+      reuse  end.wav      Sit down. Breathe. Rest.
+
+      PLAYBACK PROGRAM
+      play  welcome.wav
+      play  end.wav
+      """)
+  })
+}
+
+test "--span settles a tie by the first recording that differs" with scenarios {
+  with_tool(() => {
+    text = "script\nWelcome. | [pause 1s] Sit down. | [pause 2s] Breathe."
+    have = ["end.wav: Sit down. [pause 2s] Breathe.", "start.wav: Welcome. [pause 1s] Sit down."]
+    expect run_spanning("play welcome", text, have) == printing("""
+      play   start.wav         Welcome. [pause 1s] Sit down.
+      pause  2s
+      play   breathe-e3763479  Breathe.
+      """)
+  })
+}
+
+test "--span keeps the JSON's form, and no new recording spans" with scenarios {
+  with_tool(() => {
+    text = """
+      script
+      In, | and out. | In, and out. | Well [pause 1s] | | [pause 0.5s] done. | [pause 2s]
+      """
+    have = ["done.wav: Well [pause 1s] [pause 0.5s] done."]
+    expect run_spanning("compile welcome --json", text, have) == printing(
+      [
+        `{"choices":{},"never":[],`,
+        `"recordings":[{"name":"in-859390d8","words":"In,","reused":false},`,
+        `{"name":"and-out-44438ace","words":"and out.","reused":false},`,
+        `{"name":"in-and-out-701a4543","words":"In, and out.","reused":false},`,
+        `{"name":"done.wav","words":"Well [pause 1s] [pause 0.5s] done.","reused":true}],`,
+        `"steps":[{"when":{"all":[]},"play":"in-859390d8"},`,
+        `{"when":{"all":[]},"play":"and-out-44438ace"},`,
+        `{"when":{"all":[]},"play":"in-and-out-701a4543"},`,
+        `{"when":{"all":[]},"play":"done.wav"},{"when":{"all":[]},"pause_ms":2000}]}`,
+      ].join("")
+    )
+  })
+}
+
+test "with --span, two new cuts in 60 recorded variations need nothing" with scenarios {
+  with_tool(() => {
+    header =
+      "choice a: a1, a2, a3\nchoice b: b1, b2, b3, b4\nchoice c: c1, c2, c3, c4, c5\nscript\n"
+    have = run_spanning("todo welcome", header + `{a} {b} {c}`, []).stdout
+    list = run_spanning("compile welcome", header + `{a} | {b} | {c}`, [have]).stdout
+    expect list.starts_with("RECORDING LIST: 0 to record, 60 to reuse\n")
+    expect output_of("compile welcome").starts_with("RECORDING LIST: 12 to record, 0 to reuse\n")
+  })
+}
+
 // Has a random script in the file "drawn", and some recordings for it in "have".
 fn with_drawn(seed: u64, scene: fn(Sample, Studio)) {
   sample = Sample.new(seed)
@@ -230,8 +389,8 @@ fn output_of(command: Str) -> Text {
 }
 
 // The lines of the recording list with its heading, and of the playback program without.
-fn printed_parts() -> (List<Text>, List<Text>) {
-  output = output_of("compile drawn")
+fn printed_parts(command: Str = "compile drawn") -> (List<Text>, List<Text>) {
+  output = output_of(command)
   (list, some(playback)) = output.cut_text("\nPLAYBACK PROGRAM\n") else panic("it has both parts")
   (list.lines().map(line => copy line), playback.lines().map(line => copy line))
 }
@@ -320,5 +479,56 @@ test "play prints what the model says, with the answers in any order" (seed: u64
         expect model.narrated(line.rest) == (studio.get(line.subject) else [])
       }
     }
+  })
+}
+
+test "--span prints the model's playback, and lists just its recordings" (seed: u64)
+    with scenarios {
+  sample = draw.choppy_sample(seed)
+  if sample.listeners().is_empty() { return }
+
+  studio = draw.spanning_studio(seed, sample)
+  with_tool(() => {
+    write_file("drawn", sample.source())
+    write_file("have", typist.recorded_file(sample, studio))
+    (list, lines) = printed_parts("compile drawn --span")
+    listed = narrated(list)
+    steps = lines
+      .filter(line => line.words().first() is some("play" | "pause"))
+      .map(line => Line.of(line))
+    var heard = Set<List<Sound>>()
+    for listener in sample.listeners() {
+      given = sample.answers(listener)
+      taken = steps.filter(step => step.rest.is_empty() or printout.fits(step.rest[3..], given))
+      expected = sample.spanned_playback(listener, studio)
+      expect taken.map(step => sounds_for(step, listed)) == expected
+      heard.extend(expected.filter(sounds => model.is_phrase(sounds)))
+    }
+
+    first_uses = Set.of(steps.filter(step => step.verb == "play").map(step => step.subject))
+    expect listed.keys() == first_uses.keys()
+    expect list.size == 1 + heard.size and Set.of(listed.values()) == heard
+
+    new_count = heard.difference(Set.of(studio.values())).size
+    expect list[0] == "RECORDING LIST: {new_count} to record, {heard.size - new_count} to reuse"
+  })
+}
+
+test "--span costs no take, and asks for none once todo is done" (seed: u64) with scenarios {
+  sample = draw.choppy_sample(seed)
+  if sample.listeners().is_empty() { return }
+
+  have = typist.recorded_file(sample, draw.spanning_studio(seed, sample))
+  with_tool(() => {
+    write_file("drawn", sample.source())
+    expect run_command("compile drawn --span") == run_command("compile drawn")
+
+    write_file("have", have)
+    todo = output_of("todo drawn --span")
+    without_span = output_of("todo drawn")
+    expect todo.lines().all(line => without_span.lines().has(line))
+
+    write_file("have", have + todo)
+    expect output_of("todo drawn --span") == ""
   })
 }

@@ -3,6 +3,7 @@
 import ./conditions { Choice, Condition }
 import ./drafting { Cue }
 import ./expand { Step }
+import ./joining
 import ./meaning { Clip }
 import ./phrase { Seconds }
 import ./recordings { RecordingList, Recordings }
@@ -74,7 +75,8 @@ proof fn followers_sound_alike(
   }
 }
 
-pub fn compile(script: Script, take existing: Recordings) -> Program {
+// With `span`, an existing recording may stand for several phrases in a row.
+pub fn compile(script: Script, take existing: Recordings, span: Bool = false) -> Program {
   // Each listener whom the script allows is played what it says to them, and nothing else.
   claim if succeeds {
     every listener: [Int] {
@@ -102,7 +104,9 @@ pub fn compile(script: Script, take existing: Recordings) -> Program {
     every listener: [Int] { not script.allows(listener) }
   }
 
-  steps = expand.expand(script)
+  var steps = expand.expand(script)
+  if span { steps = joining.join(steps, script, existing) }
+
   var recordings = RecordingList.new(existing), instructions = List<Instruction>()
   for at, step in steps {
     invariant follow(instructions, recordings.needed, steps[..at])

@@ -8,6 +8,7 @@
 import ./audiences { Audience, Diagram }
 import ./catalog { Catalog }
 import ./drafting { Cue }
+import ./groups { take_out }
 import ./phrase { Piece }
 
 // A step, with the possible listeners who take it.
@@ -66,7 +67,7 @@ fn best_ways(
   runs[(said.pieces, Cost { plays: 1 })] = first.audience
   for end in start + 1..turns.size {
     if runs.is_empty() { break }
-    for ((draft, so_far), group) in take_out(edit diagram, edit runs, turns[end].audience) {
+    for (draft, so_far), group in take_out(edit diagram, edit runs, turns[end].audience) {
       longer = drafting.across_cut(draft, turns[end].cue)
       is_whole = catalog.find(longer) is not none
       is_start = catalog.goes_on_from(longer)
@@ -115,22 +116,4 @@ fn add<K: Key + Copy>(
   if audience is :nobody { return }
   edit group = groups.get_or_insert(key, :nobody)
   group = diagram.either(group, audience)
-}
-
-// Removes the audience from the groups, and returns its part of each.
-fn take_out<K: Key + Copy>(
-  edit diagram: Diagram,
-  edit groups: Map<K, Audience>,
-  audience: Audience,
-) -> List<(K, Audience)> {
-  var taken = List<(K, Audience)>()
-  for key, edit group in groups {
-    reached = diagram.both(group, audience)
-    if reached is :nobody { continue }
-    taken.push((key, reached))
-    group = diagram.without(group, audience)
-  }
-
-  groups.retain((_, group) => group is not :nobody)
-  taken
 }

@@ -4,7 +4,7 @@ set -eu
 
 # Each case takes a second or two at most, so only work that has blown up reaches the limit.
 expect_summary() {
-  timeout 30 "$PROGRAM" compile "$@" > out
+  timeout "${seconds:-30}" "$PROGRAM" compile "$@" > out
   [ "$(head -n 1 out)" = "RECORDING LIST: $summary" ] || { head -n 1 out; exit 1; }
 }
 
@@ -46,3 +46,20 @@ for line in '# An old draft' '' 'om' '\#' '|' '[pause 1s]'; do
   { echo script; yes "$line" | head -n 500000; echo Hello.; } > long
   summary="1 to record, 0 to reuse" expect_summary long
 done
+
+# 1,000 sentences of three phrases, each by two of 100 choices, with all 4,000 recorded whole.
+awk 'BEGIN {
+  for (n = 0; n < 100; n++) print "choice c" n ": no, yes"
+  print "script"
+  for (n = 0; n < 1000; n++) {
+    print "Line " n " / {c" n % 100 "} / {c" (n + 1 + 7 * int(n / 100)) % 100 "}. |"
+  }
+}' > sentences
+tr -d / < sentences > whole
+tr / '|' < sentences > split
+"$PROGRAM" todo whole > recorded
+(seconds=10 summary="0 to record, 4000 to reuse" expect_summary split --recorded recorded --span)
+
+# With a third of them missing, the number of new recordings that one hears depends on every choice.
+awk 'NR % 3' recorded > some
+summary="1004 to record, 2667 to reuse" expect_summary split --recorded some --span
