@@ -14,8 +14,10 @@ import ./meaning { Clip, after_reading, clips_of, scripted, since_last_cut, unti
 import ./phrase { Piece }
 import ./script { Script }
 
-// A listener hears the cues whose conditions hold for them, in order.
-pub data Step { when: Condition, cue: Cue }
+// A listener hears the cues whose conditions hold for them, in order. `cut` is the position among
+// the passages of the cut that comes after the cue. Nobody hears two phrases that have the same
+// one.
+pub data Step { when: Condition, cue: Cue, cut: Size }
 
 pub data NoListeners {}
 
@@ -80,13 +82,14 @@ pub fn expand(script: Script) -> List<Step> {
 
     audience = diagram.meeting(passage.when)
     if passage.content is :cut {
-      steps.append(steps_at_cut(edit diagram, drafts, audience, possible, script.choices))
+      steps.append(steps_at_cut(edit diagram, drafts, at, audience, possible, script.choices))
     }
 
     drafts = advance(edit diagram, drafts, audience, passage)
   }
 
-  steps + steps_at_cut(edit diagram, drafts, :everybody, possible, script.choices)
+  end = script.passages.size
+  steps + steps_at_cut(edit diagram, drafts, end, :everybody, possible, script.choices)
 }
 
 // Returns the drafts as they are once `audience` has come to the passage.
@@ -177,6 +180,7 @@ fn draft_after(draft: [Piece], passage: Passage) -> List<Piece> {
 fn steps_at_cut(
   edit diagram: Diagram,
   drafts: Groups<Piece>,
+  cut: Size,
   audience: Audience,
   possible: Audience,
   choices: [Choice],
@@ -197,9 +201,9 @@ fn steps_at_cut(
   opening = regroup(edit diagram, drafts, audience, :opening)
   words = regroup(edit diagram, drafts, audience, :words)
   closing = regroup(edit diagram, drafts, audience, :closing)
-  steps_for(edit diagram, opening, possible, choices)
-    + steps_for(edit diagram, words, possible, choices)
-    + steps_for(edit diagram, closing, possible, choices)
+  steps_for(edit diagram, opening, cut, possible, choices)
+    + steps_for(edit diagram, words, cut, possible, choices)
+    + steps_for(edit diagram, closing, cut, possible, choices)
 }
 
 spec fn part_of(draft: List<Piece>, part: Part) -> [Cue] { cues_in(draft, part) else [] }
@@ -266,6 +270,7 @@ fn regroup(
 fn steps_for(
   edit diagram: Diagram,
   groups: Groups<Cue>,
+  cut: Size,
   possible: Audience,
   choices: [Choice],
 ) -> List<Step> {
@@ -307,17 +312,17 @@ fn steps_for(
 
     spec member = (old diagram).member(group)
     prove (old diagram).includes(possible, member) and when.is_met(member)
-    steps.append(steps_when(when, cues))
+    steps.append(steps_when(when, cues, cut))
   }
 
   steps
 }
 
-fn steps_when(when: Condition, cues: [Cue]) -> List<Step> {
+fn steps_when(when: Condition, cues: [Cue], cut: Size) -> List<Step> {
   claim every step in result { step.when == when }
   claim every listener: [Int] {
     heard(result, listener) == if when.is_met(listener) { clips(cues) } else { [] }
   }
 
-  cues.map(cue => Step { when, cue })
+  cues.map(cue => Step { when, cue, cut })
 }

@@ -87,8 +87,12 @@ pub fn take_out<K: Key + Copy>(
     if reached is :nobody { continue }
     taken[key] = reached
     group = diagram.without(group, audience)
+    if reached == audience { break }
   }
 
-  groups.retain((_, group) => group is not :nobody)
+  for key, _ in taken {
+    if groups[key] is :nobody { _ = groups.swap_remove(key) }
+  }
+
   taken
 }

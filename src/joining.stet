@@ -20,7 +20,8 @@ pub fn join(steps: [Step], script: Script, existing: Recordings) -> List<Step> {
   var diagram = Diagram.new(), turns = List<Turn>()
   possible = diagram.meeting(script.possible())
   for step in steps {
-    turns.push(Turn { audience: diagram.both(diagram.meeting(step.when), possible), cue: step.cue })
+    audience = diagram.both(diagram.meeting(step.when), possible)
+    turns.push(Turn { audience, cue: step.cue, cut: step.cut })
   }
 
   going_on = spans.choose(edit diagram, turns, catalog)
@@ -34,7 +35,7 @@ pub fn join(steps: [Step], script: Script, existing: Recordings) -> List<Step> {
         describe.condition_for(edit diagram, ended.audience, possible, script.choices)
       }
 
-      joined.push(Step { when, cue: ended.cue })
+      joined.push(Step { when, cue: ended.cue, cut: ended.cut })
     }
   }
 
@@ -55,7 +56,7 @@ fn take_turn(
     ending = diagram.without(group, going_on)
     if ending is :nobody { continue }
     add(edit diagram, edit runs, [], ending)
-    ended.push(Turn { audience: ending, cue: whole_cue(run, turn.cue, catalog) })
+    ended.push(Turn { audience: ending, cue: whole_cue(run, turn.cue, catalog), cut: turn.cut })
   }
 
   ended

@@ -12,7 +12,7 @@ import ./groups { take_out }
 import ./phrase { Piece }
 
 // A step, with the possible listeners who take it.
-pub data Turn { audience: Audience, cue: Cue }
+pub data Turn { audience: Audience, cue: Cue, cut: Size }
 
 // Fewer plays of new recordings is better, and then fewer plays of any.
 data Cost { new_plays: Int = 0, plays: Int = 0 }
@@ -65,7 +65,11 @@ fn best_ways(
   // one.
   var runs = Map<(List<Piece>, Cost), Audience>()
   runs[(said.pieces, Cost { plays: 1 })] = first.audience
-  for end in start + 1..turns.size {
+
+  // The phrase's other variations come next. They're for other listeners, and can be thousands.
+  after =
+    start + turns[start..].partition_point(turn => turn.cut == first.cut and turn.cue is :say(_))
+  for end in after..turns.size {
     if runs.is_empty() { break }
     for (draft, so_far), group in take_out(edit diagram, edit runs, turns[end].audience) {
       longer = drafting.across_cut(draft, turns[end].cue)

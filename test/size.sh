@@ -36,6 +36,11 @@ awk 'BEGIN {
 }' > uncut
 summary="8192 to record, 0 to reuse" expect_summary uncut
 
+# Each of those variations is the start of a recording.
+"$PROGRAM" todo uncut | sed '/./s/$/ Rest./' > recorded
+echo '| Rest.' >> uncut
+summary="0 to record, 8192 to reuse" expect_summary uncut --recorded recorded --span
+
 # A greeting by any of 500 names.
 printf 'choice name: %s\nchoice time: morning, evening\nscript\nGood {time}, {name}.\n' \
   "$(seq -s ', ' -f 'n%g' 500)" > names
