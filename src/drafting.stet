@@ -1,7 +1,7 @@
 // Builds up a draft, which is the pieces that a listener has come to since their last cut, and
 // turns it into cues.
 
-import ./meaning { Clip, followed_by, one_by_one }
+import ./meaning { Clip, followed_by, one_by_one, spaced }
 import ./phrase { Phrase, Piece, Seconds, Stretch }
 import ./sounds { Sound, silences, sounds_of }
 
@@ -27,12 +27,23 @@ pub fn extend(edit draft: List<Piece>, pieces: [Piece]) {
 // The draft and then the cue, with a space in place of the cut between them. The result has a
 // phrase's form, so it's the same wherever the cuts were.
 pub fn across_cut(draft: [Piece], cue: Cue) -> List<Piece> {
+  claim sounds_of(result) == spaced(sounds_of(draft), cue.clip())
+
   pieces: List<Piece> = match cue {
     :say(said) => said.pieces
     :pause(length) => [:pause(length)]
   }
 
+  proof heard_with_a_space(draft, pieces)
   phrase.join_runs(draft + [:space] + pieces)
+}
+
+proof fn heard_with_a_space(first: [Piece], second: [Piece]) {
+  require second.first() is some(:text(_) | :pause(_))
+  claim sounds_of(second).size > 0
+  claim sounds_of(first + [:space] + second) == spaced(sounds_of(first), sounds_of(second))
+
+  if second.size > 1 { heard_with_a_space(first, second[..second.size - 1]) }
 }
 
 pub spec fn Cue.clip(self) -> Clip {

@@ -25,13 +25,13 @@ pub spec fn heard(steps: [Step], listener: [Int]) -> [Clip] {
   steps.filter(step => step.when.is_met(listener)).map(step => step.cue.clip())
 }
 
-proof fn heard_in_turn(first: [Step], second: [Step], listener: [Int]) {
+pub proof fn heard_in_turn(first: [Step], second: [Step], listener: [Int]) {
   about heard(first + second, listener)
   claim heard(first + second, listener) == heard(first, listener) + heard(second, listener)
 }
 
 // Each step is taken by one of the audience.
-spec fn are_taken(steps: [Step], diagram: Diagram, audience: Audience) -> Bool {
+pub spec fn are_taken(steps: [Step], diagram: Diagram, audience: Audience) -> Bool {
   every step in steps {
     any listener: [Int] {
       diagram.includes(audience, listener) and step.when.is_met(listener)

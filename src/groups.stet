@@ -75,24 +75,119 @@ pub fn add<T: Key + Copy>(
   groups.put(key, diagram.either(earlier, audience))
 }
 
+// Like `is_in`, for any type of key.
+pub spec fn is_under<K: Key + Copy>(
+  diagram: Diagram,
+  groups: Map<K, Audience>,
+  key: K,
+  listener: [Int],
+) -> Bool {
+  groups.get(key) is some(group) and diagram.includes(group, listener)
+}
+
+// The listener is in the group for `own`, if there is one, and in no other.
+pub spec fn is_just_in<K: Key + Copy>(
+  diagram: Diagram,
+  groups: Map<K, Audience>,
+  own: K?,
+  listener: [Int],
+) -> Bool {
+  every key: K { is_under(diagram, groups, key, listener) == (own == key) }
+}
+
 // Removes the audience from the groups, and returns its part of each.
 pub fn take_out<K: Key + Copy>(
   edit diagram: Diagram,
   edit groups: Map<K, Audience>,
   audience: Audience,
 ) -> Map<K, Audience> {
-  var taken = Map<K, Audience>()
-  for key, edit group in groups {
-    reached = diagram.both(group, audience)
-    if reached is :nobody { continue }
-    taken[key] = reached
-    group = diagram.without(group, audience)
-    if reached == audience { break }
+  require diagram.knows(audience)
+  spec are_all_known = every _, group in old groups { (old diagram).knows(group) }
+  claim diagram.extends(old diagram)
+  claim every _, group in result { diagram.knows(group) and diagram.is_within(group, audience) }
+  claim if are_all_known {
+    every _, group in groups { diagram.knows(group) }
   }
 
+  claim every listener: [Int] {
+    every own: K {
+      if are_all_known and is_just_in(old diagram, old groups, own, listener) {
+        if (old diagram).includes(audience, listener) {
+          is_just_in(diagram, result, own, listener) and is_just_in(diagram, groups, none, listener)
+        } else {
+          is_just_in(diagram, result, none, listener) and is_just_in(diagram, groups, own, listener)
+        }
+      }
+    }
+  }
+
+  taken = parts_of(edit diagram, groups, audience)
+  spec start = diagram
   for key, _ in taken {
-    if groups[key] is :nobody { _ = groups.swap_remove(key) }
+    invariant diagram.extends(start) and diagram.extends(old diagram)
+    invariant if are_all_known {
+      every _, group in groups { diagram.knows(group) }
+    }
+
+    invariant every listener: [Int] {
+      every other: K {
+        if are_all_known {
+          is_under(diagram, groups, other, listener)
+            == (is_under(old diagram, old groups, other, listener)
+              and not ((old diagram).includes(audience, listener)
+                and taken.has(other)
+                and not _rest.has(other)))
+        }
+      }
+    }
+
+    left = diagram.without(groups[key], audience)
+    if left is :nobody { _ = groups.swap_remove(key) } else { groups[key] = left }
   }
 
   taken
+}
+
+fn parts_of<K: Key + Copy>(
+  edit diagram: Diagram,
+  groups: Map<K, Audience>,
+  audience: Audience,
+) -> Map<K, Audience> {
+  proved require diagram.knows(audience)
+  spec are_all_known = every _, group in groups { (old diagram).knows(group) }
+  claim diagram.extends(old diagram)
+  claim every _, group in result { diagram.knows(group) and diagram.is_within(group, audience) }
+  claim every listener: [Int] {
+    every own: K {
+      if are_all_known and is_just_in(old diagram, groups, own, listener) {
+        if (old diagram).includes(audience, listener) {
+          is_just_in(diagram, result, own, listener)
+        } else {
+          is_just_in(diagram, result, none, listener)
+        }
+      }
+    }
+  }
+
+  var found = Map<K, Audience>()
+  for key, group in groups {
+    invariant diagram.extends(old diagram)
+    invariant every _, each in found { diagram.knows(each) and diagram.is_within(each, audience) }
+    invariant every listener: [Int] {
+      every other: K {
+        if are_all_known {
+          is_under(diagram, found, other, listener)
+            == (is_under(old diagram, groups, other, listener)
+              and (old diagram).includes(audience, listener)
+              and not _rest.has(other))
+        }
+      }
+    }
+
+    reached = diagram.both(group, audience)
+    if reached is not :nobody { found[key] = reached }
+    if reached == audience { break }
+  }
+
+  found
 }

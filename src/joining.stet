@@ -2,70 +2,294 @@
 //
 // spans.stet chooses where. This goes through the steps once, and sorts the listeners by their
 // runs. A run is what a listener has come to but hasn't been played yet, so it's empty between
-// recordings.
+// recordings. The claims here hold whatever was chosen.
+
+part joining_proofs
 
 import ./audiences { Audience, Diagram }
 import ./catalog { Catalog }
+import ./conditions { Choice, Condition }
 import ./describe
 import ./drafting { Cue }
-import ./expand { Step }
-import ./groups { Groups, add, take_out }
+import ./expand { Step, are_taken, heard }
+import ./groups { Groups, add, are_known, is_in, is_in_none, is_only_in, take_out }
+import ./meaning { Clip, in_one_go, is_joining, is_recorded, spaced }
 import ./phrase { Piece }
 import ./recordings { Recordings }
 import ./script { Script }
+import ./sounds { Sound, sounds_of }
 import ./spans { Turn }
 
+// What's the same for every step.
+data Context { possible: Audience, choices: List<Choice>, catalog: Catalog }
+
 pub fn join(steps: [Step], script: Script, existing: Recordings) -> List<Step> {
-  catalog = Catalog.new(existing)
-  var diagram = Diagram.new(), turns = List<Turn>()
-  possible = diagram.meeting(script.possible())
-  for step in steps {
-    audience = diagram.both(diagram.meeting(step.when), possible)
-    turns.push(Turn { audience, cue: step.cue, cut: step.cut })
+  claim every listener: [Int] {
+    if script.allows(listener) {
+      is_joining(heard(result, listener), heard(steps, listener), existing)
+    }
   }
 
-  going_on = spans.choose(edit diagram, turns, catalog)
+  // Every step is for somebody.
+  claim every step in result {
+    any listener: [Int] { script.allows(listener) and step.when.is_met(listener) }
+  }
+
+  var diagram = Diagram.new()
+  possible = diagram.meeting(script.possible())
+  context = Context { possible, choices: script.choices, catalog: Catalog.new(existing) }
+  turns = turns_for(edit diagram, steps, possible)
+  going_on = spans.choose(edit diagram, turns, context.catalog)
+
   var joined = List<Step>(), runs = Groups<Piece>()
   runs[[]] = possible
-  for at, turn in turns {
-    for ended in take_turn(edit diagram, edit runs, turn, going_on[at], catalog) {
-      when = if ended.audience == turn.audience {
-        steps[at].when
-      } else {
-        describe.condition_for(edit diagram, ended.audience, possible, script.choices)
-      }
-
-      joined.push(Step { when, cue: ended.cue, cut: ended.cut })
+  prove every listener: [Int] {
+    if script.allows(listener) {
+      is_only_in(diagram, runs, [], listener) and is_partway([], sounds_of([]), [], existing)
     }
+  }
+
+  for at, step in steps {
+    invariant diagram.knows(possible) and are_known(diagram, runs)
+    invariant are_taken(joined, diagram, possible)
+    invariant every listener: [Int] {
+      diagram.includes(possible, listener) == script.allows(listener)
+    }
+
+    invariant every listener: [Int] {
+      if script.allows(listener) {
+        has_heard(
+          diagram,
+          runs,
+          heard(joined, listener),
+          heard(steps[..at], listener),
+          existing,
+          listener,
+        )
+      }
+    }
+
+    spec before = diagram
+    spec earlier = runs
+    more = take_step(edit diagram, edit runs, step, going_on[at], context)
+    prove every listener: [Int] {
+      if script.allows(listener) {
+        has_heard(
+          diagram,
+          runs,
+          heard(joined + more, listener),
+          heard(steps[..at + 1], listener),
+          existing,
+          listener,
+        )
+      }
+    } by {
+      keeps_up(before, earlier, diagram, runs, joined, more, steps, at, existing, listener)
+    }
+
+    joined.append(more)
+  }
+
+  // What's left in a run would never be played.
+  for run, _ in runs {
+    if not run.is_empty() { panic("every run has ended by the last step") }
   }
 
   joined
 }
 
-// Adds the turn's cue to its listeners' runs, and returns what to play to those who don't go on.
-fn take_turn(
-  edit diagram: Diagram,
-  edit runs: Groups<Piece>,
-  turn: Turn,
-  going_on: Audience,
-  catalog: Catalog,
-) -> List<Turn> {
-  var ended = List<Turn>()
-  for run, group in take_out(edit diagram, edit runs, turn.audience) {
-    add(edit diagram, edit runs, drafting.across_cut(run, turn.cue), diagram.both(group, going_on))
-    ending = diagram.without(group, going_on)
-    if ending is :nobody { continue }
-    add(edit diagram, edit runs, [], ending)
-    ended.push(Turn { audience: ending, cue: whole_cue(run, turn.cue, catalog), cut: turn.cut })
+fn turns_for(edit diagram: Diagram, steps: [Step], possible: Audience) -> List<Turn> {
+  claim diagram.extends(old diagram)
+
+  var turns = List<Turn>()
+  for step in steps {
+    audience = diagram.both(diagram.meeting(step.when), possible)
+    turns.push(Turn { audience, cue: step.cue, cut: step.cut })
   }
 
-  ended
+  turns
+}
+
+// Adds the step's cue to its listeners' runs. Returns steps that play those that don't go on.
+fn take_step(
+  edit diagram: Diagram,
+  edit runs: Groups<Piece>,
+  step: Step,
+  going_on: Audience,
+  context: Context,
+) -> List<Step> {
+  proved require are_known(diagram, runs), diagram.knows(context.possible)
+  claim diagram.extends(old diagram) and are_known(diagram, runs)
+  claim are_taken(result, old diagram, context.possible)
+  claim every listener: [Int] {
+    every own: List<Piece> {
+      if (old diagram).includes(context.possible, listener)
+          and is_only_in(old diagram, old runs, own, listener) {
+        has_passed(diagram, runs, result, own, step, context.catalog.existing, listener)
+      }
+    }
+  }
+
+  audience = diagram.both(diagram.meeting(step.when), context.possible)
+  prove every listener: [Int] {
+    every own: List<Piece> {
+      if is_only_in(old diagram, runs, own, listener) {
+        groups.is_just_in(diagram, runs, own, listener)
+      }
+    }
+  }
+
+  arrived = take_out(edit diagram, edit runs, audience)
+  spec start = diagram
+  prove every listener: [Int] {
+    start.includes(audience, listener)
+      == (step.when.is_met(listener) and start.includes(context.possible, listener))
+  }
+
+  prove every listener: [Int] {
+    every own: List<Piece> {
+      if (old diagram).includes(context.possible, listener)
+          and is_only_in(old diagram, old runs, own, listener) {
+        if step.when.is_met(listener) {
+          is_only_in(start, arrived, own, listener)
+        } else {
+          is_in_none(start, arrived, listener)
+        }
+      }
+    }
+  }
+
+  var steps = List<Step>()
+  for run, group in arrived {
+    invariant diagram.extends(start) and diagram.extends(old diagram) and are_known(diagram, runs)
+    invariant are_taken(steps, old diagram, context.possible)
+    invariant every listener: [Int] {
+      every own: List<Piece> {
+        if (old diagram).includes(context.possible, listener)
+            and is_only_in(old diagram, old runs, own, listener) {
+          if step.when.is_met(listener) and _rest.has(own) {
+            is_in_none(diagram, runs, listener) and heard(steps, listener) == []
+          } else {
+            has_passed(diagram, runs, steps, own, step, context.catalog.existing, listener)
+          }
+        }
+      }
+    }
+
+    prove every listener: [Int] {
+      every own: List<Piece> {
+        if (old diagram).includes(context.possible, listener)
+            and is_only_in(old diagram, old runs, own, listener) {
+          diagram.includes(group, listener) == (step.when.is_met(listener) and own == run)
+        }
+      }
+    }
+
+    steps.append(extend_run(edit diagram, edit runs, run, group, step, going_on, context))
+  }
+
+  steps
+}
+
+// Does that for the group that has this run, and puts it back among `runs`.
+fn extend_run(
+  edit diagram: Diagram,
+  edit runs: Groups<Piece>,
+  run: [Piece],
+  group: Audience,
+  step: Step,
+  going_on: Audience,
+  context: Context,
+) -> List<Step> {
+  require diagram.knows(going_on)
+  proved require are_known(diagram, runs), diagram.knows(context.possible), diagram.knows(group)
+  proved require diagram.is_within(group, context.possible)
+  claim diagram.extends(old diagram) and are_known(diagram, runs)
+  claim are_taken(result, old diagram, context.possible)
+  claim every listener: [Int] {
+    if (old diagram).includes(context.possible, listener)
+        and not (old diagram).includes(group, listener) {
+      heard(result, listener) == [] and every own: List<Piece> {
+        is_in(diagram, runs, own, listener) == is_in(old diagram, old runs, own, listener)
+      }
+    }
+  }
+
+  claim every listener: [Int] {
+    if (old diagram).includes(group, listener) and is_in_none(old diagram, old runs, listener) {
+      has_taken(
+        diagram,
+        runs,
+        heard(result, listener),
+        sounds_of(run),
+        step.cue.clip(),
+        context.catalog.existing,
+        listener,
+      )
+    }
+  }
+
+  longer = drafting.across_cut(run, step.cue)
+  spec kept = longer
+  staying = diagram.both(group, going_on)
+  ending = diagram.without(group, going_on)
+  add(edit diagram, edit runs, longer, staying)
+  add(edit diagram, edit runs, [], ending)
+  prove every listener: [Int] {
+    if (old diagram).includes(group, listener) and is_in_none(old diagram, old runs, listener) {
+      if diagram.includes(ending, listener) {
+        is_only_in(diagram, runs, [], listener)
+      } else {
+        is_only_in(diagram, runs, kept, listener)
+      }
+    }
+  }
+
+  if ending is :nobody { return [] }
+
+  spec member = diagram.member(ending)
+  when = narrowed(edit diagram, step.when, ending, context)
+  prove (old diagram).includes(context.possible, member) and when.is_met(member)
+  steps: List<Step> = [Step { when, cue: whole_cue(run, step.cue, context.catalog), cut: step.cut }]
+  spec clip = steps[0].cue.clip()
+  prove is_move(sounds_of(run), step.cue.clip(), [clip], sounds_of([]), context.catalog.existing)
+  prove every listener: [Int] {
+    if (old diagram).includes(group, listener) and is_in_none(old diagram, old runs, listener) {
+      if steps[0].when.is_met(listener) {
+        is_only_in(diagram, runs, [], listener) and heard(steps, listener) == [clip]
+      } else {
+        is_only_in(diagram, runs, kept, listener) and heard(steps, listener) == []
+      }
+    }
+  }
+
+  steps
+}
+
+// A condition for just the audience. If `when` is one already, that saves a search.
+fn narrowed(
+  edit diagram: Diagram,
+  when: Condition,
+  audience: Audience,
+  context: Context,
+) -> Condition {
+  claim diagram.extends(old diagram)
+  claim every listener: [Int] {
+    if diagram.includes(context.possible, listener) {
+      result.is_met(listener) == diagram.includes(audience, listener)
+    }
+  }
+
+  if diagram.both(diagram.meeting(when), context.possible) == audience { return when }
+  describe.condition_for(edit diagram, audience, context.possible, context.choices)
 }
 
 // The cue that plays the run and then `last` in one go.
 fn whole_cue(run: [Piece], last: Cue, catalog: Catalog) -> Cue {
+  claim result.clip() == spaced(sounds_of(run), last.clip())
+  claim run.is_empty() or is_recorded(result.clip(), catalog.existing)
+
   if run.is_empty() { return last }
-  :say(
-    catalog.find(drafting.across_cut(run, last)) else panic("only existing recordings span cuts")
-  )
+  whole = drafting.across_cut(run, last)
+  :say(catalog.find(whole) else panic("only existing recordings span cuts"))
 }

@@ -5,6 +5,7 @@
 
 import ./markup { Passage }
 import ./phrase { Piece }
+import ./recordings { Recordings }
 import ./sounds { Sound, sounds_of }
 
 // What's played in one go: the sounds of one recording, or one silence.
@@ -75,3 +76,74 @@ spec fn last_letter(all: [Sound]) -> Int? { all.find_last_where(sound => sound i
 pub spec fn one_by_one(pauses: [Sound]) -> [Clip] { pauses.map(pause => alone(pause)) }
 
 spec fn alone(sound: Sound) -> Clip { [sound] }
+
+// With `--span`, what's played is all of the script's clips in order, divided into runs. A run of
+// more than one is played from an existing recording.
+pub spec fn is_joining(played: [Clip], clips: [Clip], existing: Recordings) -> Bool {
+  last = played.last() else return clips.size == 0
+  any start in 0..clips.size {
+    last == in_one_go(clips[start..])
+      and (start == clips.size - 1 or is_recorded(last, existing))
+      and is_joining(played[..played.size - 1], clips[..start], existing)
+  }
+}
+
+// Joining loses, adds and moves no sound.
+pub proof fn joining_sounds_the_same(played: [Clip], clips: [Clip], existing: Recordings) {
+  require is_joining(played, clips, existing)
+  claim in_one_go(played) == in_one_go(clips)
+
+  if played.size > 0 {
+    earlier = played[..played.size - 1]
+    prove every start in 0..clips.size {
+      if is_joining(earlier, clips[..start], existing) {
+        in_one_go(clips) == spaced(in_one_go(earlier), in_one_go(clips[start..]))
+      }
+    } by {
+      joining_sounds_the_same(earlier, clips[..start], existing)
+      in_two_goes(clips, start)
+    }
+  }
+}
+
+proof fn in_two_goes(clips: [Clip], at: Int) {
+  require 0 <= at <= clips.size
+  claim in_one_go(clips) == spaced(in_one_go(clips[..at]), in_one_go(clips[at..]))
+
+  if at < clips.size { in_two_goes(clips[..clips.size - 1], at) }
+}
+
+pub proof fn joining_needs_nothing_new(played: [Clip], clips: [Clip], existing: Recordings) {
+  require is_joining(played, clips, existing)
+  claim every clip in played { clips.has(clip) or is_recorded(clip, existing) }
+
+  if played.size > 0 {
+    earlier = played[..played.size - 1]
+    prove every start in 0..clips.size {
+      if is_joining(earlier, clips[..start], existing) {
+        every clip in earlier { clips.has(clip) or is_recorded(clip, existing) }
+      }
+    } by {
+      joining_needs_nothing_new(earlier, clips[..start], existing)
+    }
+  }
+}
+
+pub spec fn is_recorded(clip: [Sound], existing: Recordings) -> Bool {
+  any _, said in existing { said.sounds() == clip }
+}
+
+// The clips with a space in place of each cut between them.
+pub spec fn in_one_go(clips: [Clip]) -> [Sound] {
+  last = clips.last() else return []
+  spaced(in_one_go(clips[..clips.size - 1]), last)
+}
+
+// A space is heard only between two words.
+pub spec fn spaced(first: [Sound], second: [Sound]) -> [Sound] {
+  if first.last() is some(:letter(_, _)) and second.first() is some(:letter(_, _)) {
+    first + [:gap] + second
+  } else {
+    first + second
+  }
+}

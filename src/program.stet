@@ -4,8 +4,8 @@ import ./conditions { Choice, Condition }
 import ./drafting { Cue }
 import ./expand { Step }
 import ./joining
-import ./meaning { Clip }
-import ./phrase { Seconds }
+import ./meaning { Clip, is_joining, is_recorded }
+import ./phrase { Phrase, Seconds }
 import ./recordings { RecordingList, Recordings }
 import ./script { Script }
 
@@ -39,6 +39,18 @@ spec fn plays(action: Action, recordings: Recordings, clip: Clip) -> Bool {
   }
 }
 
+// The clips that the actions play. One whose recording is missing plays an empty clip.
+pub spec fn played(actions: [Action], recordings: Recordings) -> [Clip] {
+  actions.map(action => clip_of(action, recordings))
+}
+
+spec fn clip_of(action: Action, recordings: Recordings) -> Clip {
+  match action {
+    :play(name) => if recordings.get(name) is some(said) { said.sounds() } else { [] }
+    :pause(length) => [:silence(length)]
+  }
+}
+
 // Some listener whom the script allows is played this recording.
 pub spec fn is_played(name: Text, instructions: [Instruction], script: Script) -> Bool {
   any listener: [Int] {
@@ -68,6 +80,7 @@ proof fn followers_sound_alike(
 ) {
   require follow(instructions, recordings, steps)
   claim sound_like(actions_of(instructions, listener), recordings, expand.heard(steps, listener))
+  claim played(actions_of(instructions, listener), recordings) == expand.heard(steps, listener)
 
   if steps.size > 0 {
     last = steps.size - 1
@@ -78,13 +91,26 @@ proof fn followers_sound_alike(
 // With `span`, an existing recording may stand for several phrases in a row.
 pub fn compile(script: Script, take existing: Recordings, span: Bool = false) -> Program {
   // Each listener whom the script allows is played what it says to them, and nothing else.
-  claim if succeeds {
+  claim if succeeds and not span {
     every listener: [Int] {
       if script.allows(listener) {
         sound_like(
           actions_of(result.instructions, listener),
           result.recordings.needed,
           meaning.scripted(script.passages, listener),
+        )
+      }
+    }
+  }
+
+  // With `span` they're played the same, but an existing recording may stand for a run of it.
+  claim if succeeds and span {
+    every listener: [Int] {
+      if script.allows(listener) {
+        is_joining(
+          played(actions_of(result.instructions, listener), result.recordings.needed),
+          meaning.scripted(script.passages, listener),
+          old existing,
         )
       }
     }
@@ -106,6 +132,15 @@ pub fn compile(script: Script, take existing: Recordings, span: Bool = false) ->
 
   var steps = expand.expand(script)
   if span { steps = joining.join(steps, script, existing) }
+  prove every listener: [Int] {
+    if span and script.allows(listener) {
+      is_joining(
+        expand.heard(steps, listener),
+        meaning.scripted(script.passages, listener),
+        existing,
+      )
+    }
+  }
 
   var recordings = RecordingList.new(existing), instructions = List<Instruction>()
   for at, step in steps {
@@ -122,11 +157,82 @@ pub fn compile(script: Script, take existing: Recordings, span: Bool = false) ->
 
   prove every listener: [Int] {
     sound_like(actions_of(instructions, listener), recordings.needed, expand.heard(steps, listener))
+      and played(actions_of(instructions, listener), recordings.needed)
+        == expand.heard(steps, listener)
   } by {
     followers_sound_alike(instructions, recordings.needed, steps, listener)
   }
 
   Program { choices: script.choices, impossible: script.impossible, recordings, instructions }
+}
+
+// All that's left to record with `span` would be recorded without it too.
+pub proof fn span_costs_no_take(script: Script, existing: Recordings) {
+  claim if compile(script, existing, true) returns spanned
+      and compile(script, existing, false) returns plain {
+    every _, said in spanned.recordings.to_record() {
+      any _, other in plain.recordings.to_record() { other == said }
+    }
+  }
+
+  if compile(script, existing, true) returns spanned
+      and compile(script, existing, false) returns plain {
+    prove every name, said in spanned.recordings.needed {
+      every listener: [Int] {
+        if script.allows(listener) and actions_of(spanned.instructions, listener).has(:play(name)) {
+          is_recorded(said.sounds(), existing)
+            or is_recorded(said.sounds(), plain.recordings.needed)
+        }
+      }
+    } by {
+      heard = played(actions_of(spanned.instructions, listener), spanned.recordings.needed)
+      clips = meaning.scripted(script.passages, listener)
+      prove heard.has(said.sounds())
+      meaning.joining_needs_nothing_new(heard, clips, existing)
+      has_each_phrase(
+        actions_of(plain.instructions, listener),
+        plain.recordings.needed,
+        clips,
+        said,
+      )
+    }
+
+    prove every _, said in spanned.recordings.needed {
+      is_recorded(said.sounds(), existing) or is_recorded(said.sounds(), plain.recordings.needed)
+    }
+
+    leaves_no_more(spanned.recordings, plain.recordings, existing)
+  }
+}
+
+proof fn has_each_phrase(actions: [Action], recordings: Recordings, clips: [Clip], said: Phrase) {
+  require sound_like(actions, recordings, clips)
+  claim if clips.has(said.sounds()) { is_recorded(said.sounds(), recordings) }
+
+  phrase.has_a_letter_at_each_end(said)
+}
+
+proof fn leaves_no_more(first: RecordingList, second: RecordingList, existing: Recordings) {
+  require first.existing == existing, second.existing == existing
+  require every _, said in first.needed {
+    is_recorded(said.sounds(), existing) or is_recorded(said.sounds(), second.needed)
+  }
+
+  claim every _, said in first.to_record() {
+    any _, other in second.to_record() { other == said }
+  }
+
+  left = first.to_record()
+  more = second.to_record()
+  prove every name, said in existing { first.existing.get(name) == said }
+  prove every name, said in second.existing { existing.get(name) == said }
+  prove every _, said in left { not is_recorded(said.sounds(), existing) }
+  prove every _, said in left { is_recorded(said.sounds(), second.needed) }
+  prove every name, said in second.needed {
+    more.get(name) == said or is_recorded(said.sounds(), existing)
+  }
+
+  prove every _, said in left { is_recorded(said.sounds(), more) }
 }
 
 pub fn Program.actions_for(self, listener: [Int]) -> List<Action> {

@@ -28,6 +28,8 @@ type Ways = Map<Way, Audience>
 
 // For each turn, returns those of its audience whose recording goes on into their next turn.
 pub fn choose(edit diagram: Diagram, turns: [Turn], catalog: Catalog) -> List<Audience> {
+  claim diagram.extends(old diagram)
+
   var best = List.filled(turns.size, Ways())
   for start in reverse 0..turns.size {
     best[start] = best_ways(edit diagram, turns, start, best, catalog)
@@ -55,6 +57,8 @@ fn best_ways(
   later: [Ways],
   catalog: Catalog,
 ) -> Ways {
+  claim diagram.extends(old diagram)
+
   first = turns[start]
   var best = Ways()
   best[Way { end: start, extra: cost_alone(first.cue, catalog) }] = first.audience
@@ -102,6 +106,8 @@ fn Cost.minus(self, other: Cost) -> Cost {
 // Gives the way to those of `audience` who have no cheaper one. It wins a tie, since it covers more
 // phrases than any that they were offered before.
 fn offer(edit diagram: Diagram, edit best: Ways, way: Way, audience: Audience) {
+  claim diagram.extends(old diagram)
+
   var takers = audience
   for other, group in best {
     if other.extra < way.extra { takers = diagram.without(takers, group) }
@@ -111,12 +117,15 @@ fn offer(edit diagram: Diagram, edit best: Ways, way: Way, audience: Audience) {
   add(edit diagram, edit best, way, takers)
 }
 
+// Like `groups.add`, for keys that aren't lists.
 fn add<K: Key + Copy>(
   edit diagram: Diagram,
   edit groups: Map<K, Audience>,
   take key: K,
   audience: Audience,
 ) {
+  claim diagram.extends(old diagram)
+
   if audience is :nobody { return }
   edit group = groups.get_or_insert(key, :nobody)
   group = diagram.either(group, audience)
