@@ -186,7 +186,7 @@ fn parts_of<K: Key + Copy>(
 
     reached = diagram.both(group, audience)
     if reached is not :nobody { found[key] = reached }
-    if reached == audience { break }
+    if reached == audience { break }  // Groups don't overlap, so the rest have none of it.
   }
 
   found

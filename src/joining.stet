@@ -50,8 +50,6 @@ pub fn join(steps: [Step], script: Script, existing: Recordings) -> List<Step> {
   }
 
   for at, step in steps {
-    invariant diagram.knows(possible) and are_known(diagram, runs)
-    invariant are_taken(joined, diagram, possible)
     invariant every listener: [Int] {
       diagram.includes(possible, listener) == script.allows(listener)
     }
@@ -191,7 +189,7 @@ fn take_step(
   steps
 }
 
-// Does that for the group that has this run, and puts it back among `runs`.
+// Takes the step for the group that has this run, and puts the group back among `runs`.
 fn extend_run(
   edit diagram: Diagram,
   edit runs: Groups<Piece>,

@@ -67,11 +67,6 @@ proof fn stays_partway(
     is_move(earlier, clip, more, run, existing),
     clip.size > 0
   claim is_partway(played + more, run, clips + [clip], existing)
-
-  prove every start in 0..=clips.size {
-    in_one_go((clips + [clip])[start..]) == spaced(in_one_go(clips[start..]), clip)
-      and (clips + [clip])[..start] == clips[..start]
-  }
 }
 
 // The listener had the run `own` before the step, and is played `more` for it.
@@ -138,9 +133,7 @@ proof fn keeps_up(
   played = heard(joined, listener)
   clips = heard(steps[..at], listener)
   clip = steps[at].cue.clip()
-  prove heard(joined + more, listener) == played + heard(more, listener)
   if steps[at].when.is_met(listener) {
-    if steps[at].cue is :say(said) { phrase.has_a_letter_at_each_end(said) }
     prove heard(steps[..at + 1], listener) == clips + [clip]
     prove every own: List<Piece> {
       every run: List<Piece> {
@@ -160,7 +153,5 @@ proof fn keeps_up(
         existing,
       )
     }
-  } else {
-    prove heard(steps[..at + 1], listener) == clips
   }
 }

@@ -39,8 +39,8 @@ proof fn same_last_run(before_a: [Sound], a: Run, before_b: [Sound], b: Run) {
 
   spec all = before_a + sounds_in(a)
   prove all[all.size - 1] == sounds_in(a)[a.text.size - 1]  // One letter ends both runs.
-  prove all[all.size - 1] == sounds_in(b)[b.text.size - 1]
-  prove a.tones == b.tones  // They are that letter's tones.
+  prove all[all.size - 1] == sounds_in(b)[b.text.size - 1]  // This is the other half of that.
+  prove a.tones == b.tones                                  // They are that letter's tones.
   if a.text.size < b.text.size {
     // Then what's before `a` would end with a part of `b`, in the same tones.
     run_keeps_its_tones(before_b, b, b.text.size - a.text.size)

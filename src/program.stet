@@ -187,7 +187,6 @@ pub proof fn span_costs_no_take(script: Script, existing: Recordings) {
     } by {
       heard = played(actions_of(spanned.instructions, listener), spanned.recordings.needed)
       clips = meaning.scripted(script.passages, listener)
-      prove heard.has(said.sounds())
       meaning.joining_needs_nothing_new(heard, clips, existing)
       has_each_phrase(
         actions_of(plain.instructions, listener),
@@ -208,8 +207,6 @@ pub proof fn span_costs_no_take(script: Script, existing: Recordings) {
 proof fn has_each_phrase(actions: [Action], recordings: Recordings, clips: [Clip], said: Phrase) {
   require sound_like(actions, recordings, clips)
   claim if clips.has(said.sounds()) { is_recorded(said.sounds(), recordings) }
-
-  phrase.has_a_letter_at_each_end(said)
 }
 
 proof fn leaves_no_more(first: RecordingList, second: RecordingList, existing: Recordings) {
@@ -225,14 +222,11 @@ proof fn leaves_no_more(first: RecordingList, second: RecordingList, existing: R
   left = first.to_record()
   more = second.to_record()
   prove every name, said in existing { first.existing.get(name) == said }
-  prove every name, said in second.existing { existing.get(name) == said }
   prove every _, said in left { not is_recorded(said.sounds(), existing) }
   prove every _, said in left { is_recorded(said.sounds(), second.needed) }
   prove every name, said in second.needed {
     more.get(name) == said or is_recorded(said.sounds(), existing)
   }
-
-  prove every _, said in left { is_recorded(said.sounds(), more) }
 }
 
 pub fn Program.actions_for(self, listener: [Int]) -> List<Action> {
