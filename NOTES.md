@@ -1,7 +1,15 @@
 # Notes
 
 ## Open questions about the spec
-None.
+The ticket for `--retake` says that a spoiled take is recorded again and goes on being played. In three
+cases that would break a rule below, so the rule is kept and the take isn't listed. Its line serves
+again once the option is left off, though nobody has redone it. Should any of these be recorded anyway,
+or be warned of?
+- The file has a good take of the same phrase, which is reused instead (rule 4). With `--span`, good
+  takes that cover the phrase can replace it too (rule 8).
+- With `--span`, the spoiled take stood for several phrases. Recording it again would cost a take that
+  isn't needed without `--span` (rule 7), so its phrases are played as if it weren't in the file.
+- No listener hears its words (rule 5).
 
 ## Rules that must always hold
 1. Every listener hears exactly the words that the script gives them, in their tones, with the
@@ -15,7 +23,11 @@ None.
 6. A recording's name never stands for two different phrases, in one run and its `--recorded` file.
 7. `--span` never costs a take: all that it leaves to record would be recorded without it too.
 8. With `--span`, a listener whose whole playback can be made from existing recordings is played no
-   new one. So once `todo`'s lines are added to the `--recorded` file, `todo` prints nothing.
+   new one. So once `todo`'s lines are added to the `--recorded` file, `todo` prints nothing,
+   so long as `--retake` is left off.
+9. A recording named by `--retake` is never marked as reused. It isn't an existing recording in any of
+   these rules, but its name still stands for its phrase alone.
+10. With `--retake`, every listener hears the same words, tones and pauses as without it.
 
 ## Other rules that a user would notice
 - Every permitted cut is used, except where `--span` plays an existing recording across it. A new
@@ -52,8 +64,15 @@ None.
 - A substitution is warned of only if no listener comes to it, and one of its rows isn't blank.
 - The tables that `compile` and `play` print leave out marks that change the direction of text.
   `todo` and the JSON keep them, and they count as part of the words.
-- If the `--recorded` file lists a phrase twice, its first name is used. One name for two phrases is an
-  error, and so is a recording with a cut, or with a pause at either end.
+- If the `--recorded` file lists a phrase twice, its first name that isn't spoiled is used. If all are
+  spoiled, it's recorded once, under the first in the file. One name for two phrases is an error, and so
+  is a recording with a cut, or with a pause at either end.
 - A recording's name ends at the first colon on its line.
 - `--recorded` can be given only once. To use several lists, join them into one file.
 - Existing recordings that the script doesn't need aren't listed.
+- A needed phrase whose only take is spoiled is recorded again under that take's name, in its usual
+  place in the list. It counts as a new recording, for `--span` and for the warnings too.
+- `--retake` takes one name each time, and a repeated name counts once. A name has to match the file's
+  exactly, even in its capitals and in how its accents were typed. The first that doesn't, or the first
+  of all if there's no `--recorded`, is reported with exit code 2, once both files have been read
+  without a mistake.
