@@ -6,7 +6,7 @@ import ./expand { Step }
 import ./joining
 import ./meaning { Clip, is_joining, is_recorded }
 import ./phrase { Phrase, Seconds }
-import ./recordings { RecordingList, Recordings }
+import ./recordings { RecordingList, Recordings, unspoiled }
 import ./script { Script }
 
 pub type Action = play(recording: Text) | pause(Seconds)
@@ -88,8 +88,14 @@ proof fn followers_sound_alike(
   }
 }
 
-// With `span`, an existing recording may stand for several phrases in a row.
-pub fn compile(script: Script, take existing: Recordings, span: Bool = false) -> Program {
+// With `span`, an existing recording may stand for several phrases in a row. `retakes` names
+// those of the takes that are spoiled, and so aren't existing recordings.
+pub fn compile(
+  script: Script,
+  take takes: Recordings,
+  span: Bool = false,
+  retakes: Set<Text> = Set(),
+) -> Program {
   // Each listener whom the script allows is played what it says to them, and nothing else.
   claim if succeeds and not span {
     every listener: [Int] {
@@ -110,7 +116,7 @@ pub fn compile(script: Script, take existing: Recordings, span: Bool = false) ->
         is_joining(
           played(actions_of(result.instructions, listener), result.recordings.needed),
           meaning.scripted(script.passages, listener),
-          old existing,
+          result.recordings.existing,
         )
       }
     }
@@ -121,7 +127,7 @@ pub fn compile(script: Script, take existing: Recordings, span: Bool = false) ->
     every name, _ in result.recordings.needed { is_played(name, result.instructions, script) }
   }
 
-  claim if succeeds { result.recordings.existing == old existing }
+  claim if succeeds { result.recordings.existing == unspoiled(old takes, retakes) }
   claim if succeeds {
     result.choices == script.choices and result.impossible == script.impossible
   }
@@ -130,19 +136,19 @@ pub fn compile(script: Script, take existing: Recordings, span: Bool = false) ->
     every listener: [Int] { not script.allows(listener) }
   }
 
-  var steps = expand.expand(script)
-  if span { steps = joining.join(steps, script, existing) }
+  var steps = expand.expand(script), recordings = RecordingList.new(takes, retakes)
+  if span { steps = joining.join(steps, script, recordings.existing) }
   prove every listener: [Int] {
     if span and script.allows(listener) {
       is_joining(
         expand.heard(steps, listener),
         meaning.scripted(script.passages, listener),
-        existing,
+        recordings.existing,
       )
     }
   }
 
-  var recordings = RecordingList.new(existing), instructions = List<Instruction>()
+  var instructions = List<Instruction>()
   for at, step in steps {
     invariant follow(instructions, recordings.needed, steps[..at])
     invariant every name, _ in recordings.needed { is_played(name, instructions, script) }

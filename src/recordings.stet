@@ -10,8 +10,9 @@ pub type Recordings = Map<Text, Phrase>
 
 pub type RecordingList {
   pub readonly existing: Recordings,
-  pub readonly needed: Recordings,  // both new and reused ones, in order of their first use
-  names: Map<Phrase, Text>,         // for each phrase that exists or is needed
+  pub readonly spoiled: Recordings,  // takes that can't be reused, but that keep their names
+  pub readonly needed: Recordings,   // both new and reused ones, in order of their first use
+  names: Map<Phrase, Text>,          // for each phrase in those three
 }
   // No phrase is recorded under two names.
   claim every name, said in @needed { @names.get(said) == name }
@@ -21,17 +22,44 @@ pub type RecordingList {
 
   // A phrase that has been recorded goes by the name of such a recording.
   claim every _, said in @existing { @names.get(said) is some(name) and @existing.has(name) }
-  claim every said, name in @names { @needed.get(name) == said or @existing.get(name) == said }
+  claim every said, name in @names {
+    @needed.get(name) == said or @existing.get(name) == said or @spoiled.get(name) == said
+  }
 
-pub fn RecordingList.new(take existing: Recordings) -> RecordingList {
-  claim result.existing == old existing and result.needed.is_empty()
+  // A spoiled take isn't an existing one, but its name keeps its phrase too.
+  claim every name, _ in @spoiled { not @existing.has(name) }
+  claim every name, said in @needed { @spoiled.get(name) is none or @spoiled.get(name) == said }
+
+  // A spoiled take's phrase gets no new name.
+  claim every _, said in @spoiled {
+    @names.get(said) is some(name) and (@existing.has(name) or @spoiled.has(name))
+  }
+
+// The takes that count as existing recordings.
+pub spec fn unspoiled(takes: Recordings, retakes: Set<Text>) -> Recordings {
+  takes.filter((name, _) => not retakes.has(name))
+}
+
+// `retakes` names those of the takes that are spoiled.
+pub fn RecordingList.new(take takes: Recordings, retakes: Set<Text> = Set()) -> RecordingList {
+  claim result.existing == unspoiled(old takes, retakes) and result.needed.is_empty()
+  claim result.spoiled == (old takes).filter((name, _) => retakes.has(name))
+
+  spoiled = takes.filter((name, _) => retakes.has(name))
+  var existing = takes
+  existing.retain((name, _) => not retakes.has(name))
 
   var names = Map<Phrase, Text>()
   for name, said in existing {
     if not names.has(said) { names[said] = name }
   }
 
-  RecordingList { existing, needed: Map(), names }
+  // These come second, so that a phrase isn't recorded again if it has a good take too.
+  for name, said in spoiled {
+    if not names.has(said) { names[said] = name }
+  }
+
+  RecordingList { existing, spoiled, needed: Map(), names }
 }
 
 // Notes that the phrase is needed, and returns the name of its recording.
@@ -62,11 +90,11 @@ pub fn RecordingList.to_record(self) -> Recordings {
 }
 
 fn RecordingList.unused_name(self, said: Phrase) -> Text {
-  claim not @existing.has(result) and not @needed.has(result)
+  claim not @existing.has(result) and not @spoiled.has(result) and not @needed.has(result)
 
   usual = usual_name(said)
   var name = usual, count = 1
-  while @existing.has(name) or @needed.has(name) {
+  while @existing.has(name) or @spoiled.has(name) or @needed.has(name) {
     count += 1
     name = "{usual}-{count}"
   }

@@ -35,3 +35,24 @@ test "two new phrases whose hashes collide get different names" {
   expect list.add(saying("Now count to 6673")) == "now-count-to-44daf7d6"
   expect list.add(saying("Now count to 93372")) == "now-count-to-44daf7d6-2"
 }
+
+test "a spoiled take is recorded again under its name, if it's needed" {
+  takes: Recordings = Map.of_pairs([("a", saying("Rest.")), ("b", saying("Wake up!"))])
+  var list = RecordingList.new(takes, Set.of(["a", "b"]))
+  expect list.add(saying("Rest.")) == "a"
+  expect list.to_record().keys() == ["a"]
+}
+
+test "a phrase with two takes is recorded again only if both are spoiled" {
+  takes: Recordings = Map.of_pairs([("a", saying("Rest.")), ("b", saying("Rest."))])
+  (retakes, name, to_record) = each(("a", "b", 0), ("b", "a", 0), ("b a", "a", 1))
+  var list = RecordingList.new(takes, Set.of(retakes.words().map(word => copy word)))
+  expect list.add(saying("Rest.")) == name
+  expect list.to_record().size == to_record
+}
+
+test "a spoiled take's name isn't given to other words" {
+  usual = usual_name(saying("Rest."))
+  var list = RecordingList.new(Map.of_pairs([(usual, saying("Wake up!"))]), Set.of([usual]))
+  expect list.add(saying("Rest.")) == "{usual}-2"
+}
