@@ -17,8 +17,9 @@ import ./warnings
 // Turns a branching spoken script into a recording list and a playback program.
 data Options {
   command: Command,
-  recorded: cli.File?,  // reuse the recordings that this file lists
-  span: Bool,           // let one of those recordings stand for several phrases in a row
+  recorded: cli.File?,         // reuse the recordings that this file lists
+  span: Bool,                  // let one of those recordings stand for several phrases in a row
+  retakes: List<cli.AnyText>,  // record this spoiled take again, under the same name
 }
 
 type Command =
@@ -31,10 +32,15 @@ data Format {
   json: Bool,  // print them as JSON, for an app
 }
 
-Options is cli.Cli { command as "COMMAND", recorded as "--recorded FILE" }
+Options is cli.Cli {
+  command as "COMMAND", recorded as "--recorded FILE", retakes as "--retake NAME"
+}
 
 // A mistake in one of the user's files. The message says where it is.
 data Mistake { message: Text }
+
+// A name that was given to --retake, but that isn't in the --recorded file.
+data UnknownTake { name: Text }
 
 // Reads a file, and words what `parse` finds wrong with it.
 fn read_file<T: Owned>(file: cli.File, parse: fn(Str) -> T fails scan.ParseError | TooDeep) -> T {
@@ -49,13 +55,18 @@ fn read_file<T: Owned>(file: cli.File, parse: fn(Str) -> T fails scan.ParseError
 
 fn compile(file: cli.File, options: Options) -> Program {
   parsed = read_file(file, text => script.parse(text))
-  existing = if options.recorded is some(list) {
+  takes = if options.recorded is some(list) {
     read_file(list, text => recorded.parse(text))
   } else {
     Recordings()
   }
 
-  compiled = program.compile(parsed, existing, options.span) catch expand.NoListeners(_) {
+  retakes = Set.of(options.retakes.map(name => name.text()))
+  for name in retakes {
+    if not takes.has(name) { fail UnknownTake { name } }
+  }
+
+  compiled = program.compile(parsed, takes, options.span, retakes) catch expand.NoListeners(_) {
     fail Mistake { message: "{file}: the \"never\" lines rule out every listener" }
   }
 
@@ -90,6 +101,10 @@ fn main() -> u8 {
     return match e {
       Mistake(mistake) => io.report(1, system.unquoted_line(mistake.message))
       answers.BadAnswers(bad) => io.report(2, "reclist: {system.unquoted_line(bad.message)}")
+      UnknownTake(unknown) => {
+        name = system.unquoted_line("\"{unknown.name}\"")
+        io.report(2, "reclist: --retake: no --recorded file lists {name}")
+      }
       io.Error(cause) => io.report(2, "reclist: {cause}")
     }
   }
