@@ -599,6 +599,10 @@ test "play prints what the model says, with the answers in any order" (seed: u64
   })
 }
 
+fn steps_in(playback: [Text]) -> List<Line> {
+  playback.filter(line => line.words().first() is some("play" | "pause")).map(line => Line.of(line))
+}
+
 test "--span prints the model's playback, and lists just its recordings" (seed: u64)
     with scenarios {
   sample = draw.choppy_sample(seed)
@@ -610,9 +614,7 @@ test "--span prints the model's playback, and lists just its recordings" (seed: 
     write_file("have", typist.recorded_file(sample, studio))
     (list, lines) = printed_parts("compile drawn --span")
     listed = narrated(list)
-    steps = lines
-      .filter(line => line.words().first() is some("play" | "pause"))
-      .map(line => Line.of(line))
+    steps = steps_in(lines)
     var heard = Set<List<Sound>>()
     for listener in sample.listeners() {
       given = sample.answers(listener)
@@ -647,5 +649,62 @@ test "--span costs no take, and asks for none once todo is done" (seed: u64) wit
 
     write_file("have", have + todo)
     expect output_of("todo drawn --span") == ""
+  })
+}
+
+test "--retake prints the model's playback, and asks for just the takes it lacks" (
+  seed: u64,
+  span: Bool,
+) with scenarios {
+  sample = draw.choppy_sample(seed)
+  if sample.listeners().is_empty() { return }
+
+  var rng = random.new(seed)
+  studio = draw.spanning_studio(seed, sample)
+  retakes = draw.some_of(edit rng, studio.keys(), rng.below(studio.size + 1))
+  good = studio.filter((name, _) => not retakes.has(name))
+  retaking = "drawn" + retakes.map(name => " --retake '{name}'").join("")
+  options = if span { "{retaking} --span" } else { retaking }
+  with_tool(() => {
+    write_file("drawn", sample.source())
+    write_file("have", typist.recorded_file(sample, studio))
+    (list, lines) = printed_parts("compile {options}")
+    listed = narrated(list)
+    steps = steps_in(lines)
+    var heard = Set<List<Sound>>()
+    for listener in sample.listeners() {
+      given = sample.answers(listener)
+      taken = steps.filter(step => step.rest.is_empty() or printout.fits(step.rest[3..], given))
+      played = taken.map(step => sounds_for(step, listed))
+      scripted = sample.playback(listener)
+      expect played == if span { sample.spanned_playback(listener, good) } else { scripted }
+      expect model.in_one_go(played) == model.in_one_go(scripted)
+      heard.extend(played.filter(sounds => model.is_phrase(sounds)))
+    }
+
+    first_uses = Set.of(steps.filter(step => step.verb == "play").map(step => step.subject))
+    expect listed.keys() == first_uses.keys()
+    expect list.size == 1 + heard.size and Set.of(listed.values()) == heard
+
+    new_count = heard.difference(Set.of(good.values())).size
+    expect list[0] == "RECORDING LIST: {new_count} to record, {heard.size - new_count} to reuse"
+
+    var todo = if new_count > 0 { "\n" } else { "" }
+    for text in list[1..] {
+      line = Line.of(text)
+      if good.values().find(listed[line.subject]) is some(at) {
+        expect line.verb == "reuse" and line.subject == good.keys()[at]
+      } else {
+        // It has the name of its first spoiled take, or else one that isn't in the file.
+        expect line.verb == "record"
+        expect studio.keys().find(line.subject) == studio.values().find(listed[line.subject])
+        todo.add("{line.subject}: {line.rest}\n")
+      }
+    }
+
+    expect output_of("todo {options}") == todo
+
+    without_span = output_of("todo {retaking}")
+    expect todo.lines().all(line => without_span.lines().has(line))
   })
 }

@@ -68,3 +68,8 @@ tr / '|' < sentences > split
 # With a third of them missing, the number of new recordings that one hears depends on every choice.
 awk 'NR % 3' recorded > some
 summary="1004 to record, 2667 to reuse" expect_summary split --recorded some --span
+
+# Every one of the 4,000 is spoiled. With --span, that leaves nothing to play across a cut.
+retakes=$(sed -n 's/^\([^:]*\):.*/--retake \1/p' recorded)
+summary="4000 to record, 0 to reuse" expect_summary whole --recorded recorded $retakes
+summary="1004 to record, 0 to reuse" expect_summary split --recorded recorded --span $retakes
