@@ -127,7 +127,26 @@ pub fn compile(
     every name, _ in result.recordings.needed { is_played(name, result.instructions, script) }
   }
 
-  claim if succeeds { result.recordings.existing == unspoiled(old takes, retakes) }
+  // A spoiled take is never reused: if it's listed, it's to be recorded.
+  claim if succeeds {
+    every name, said in result.recordings.needed {
+      if retakes.has(name) { result.recordings.to_record().get(name) == said }
+    }
+  }
+
+  // Spoiled or not, a take's name keeps its phrase, and its phrase gets no new name.
+  claim if succeeds {
+    every name, said in result.recordings.needed {
+      every other, words in old takes {
+        if other == name or words == said { (old takes).get(name) == said }
+      }
+    }
+  }
+
+  claim if succeeds {
+    identical(result.recordings.existing, unspoiled(old takes, retakes))
+  }
+
   claim if succeeds {
     result.choices == script.choices and result.impossible == script.impossible
   }
@@ -146,6 +165,10 @@ pub fn compile(
         recordings.existing,
       )
     }
+  }
+
+  prove every step in steps {
+    any listener: [Int] { script.allows(listener) and step.when.is_met(listener) }
   }
 
   var instructions = List<Instruction>()
@@ -172,17 +195,44 @@ pub fn compile(
   Program { choices: script.choices, impossible: script.impossible, recordings, instructions }
 }
 
+// Each listener hears the same words, tones and pauses, whichever takes are spoiled.
+pub proof fn retakes_change_no_sound(
+  script: Script,
+  takes: Recordings,
+  span: Bool,
+  retakes: Set<Text>,
+  listener: [Int],
+) {
+  require script.allows(listener)
+  claim if compile(script, takes, span, retakes) returns compiled {
+    meaning.in_one_go(
+      played(actions_of(compiled.instructions, listener), compiled.recordings.needed)
+    ) == meaning.in_one_go(meaning.scripted(script.passages, listener))
+  }
+
+  if compile(script, takes, span, retakes) returns compiled {
+    heard = played(actions_of(compiled.instructions, listener), compiled.recordings.needed)
+    clips = meaning.scripted(script.passages, listener)
+    if span {
+      meaning.joining_sounds_the_same(heard, clips, compiled.recordings.existing)
+    } else {
+      prove heard == clips
+    }
+  }
+}
+
 // All that's left to record with `span` would be recorded without it too.
-pub proof fn span_costs_no_take(script: Script, existing: Recordings) {
-  claim if compile(script, existing, true) returns spanned
-      and compile(script, existing, false) returns plain {
+pub proof fn span_costs_no_take(script: Script, takes: Recordings, retakes: Set<Text>) {
+  claim if compile(script, takes, true, retakes) returns spanned
+      and compile(script, takes, false, retakes) returns plain {
     every _, said in spanned.recordings.to_record() {
       any _, other in plain.recordings.to_record() { other == said }
     }
   }
 
-  if compile(script, existing, true) returns spanned
-      and compile(script, existing, false) returns plain {
+  if compile(script, takes, true, retakes) returns spanned
+      and compile(script, takes, false, retakes) returns plain {
+    existing = spanned.recordings.existing
     prove every name, said in spanned.recordings.needed {
       every listener: [Int] {
         if script.allows(listener) and actions_of(spanned.instructions, listener).has(:play(name)) {

@@ -36,18 +36,24 @@ pub type RecordingList {
   }
 
 // The takes that count as existing recordings.
-pub spec fn unspoiled(takes: Recordings, retakes: Set<Text>) -> Recordings {
-  takes.filter((name, _) => not retakes.has(name))
+pub fn unspoiled(take takes: Recordings, retakes: Set<Text>) -> Recordings {
+  claim every name: Text {
+    result.get(name) == if retakes.has(name) { none } else { (old takes).get(name) }
+  }
+
+  takes.retain((name, _) => not retakes.has(name))
+  takes
 }
 
 // `retakes` names those of the takes that are spoiled.
 pub fn RecordingList.new(take takes: Recordings, retakes: Set<Text> = Set()) -> RecordingList {
-  claim result.existing == unspoiled(old takes, retakes) and result.needed.is_empty()
-  claim result.spoiled == (old takes).filter((name, _) => retakes.has(name))
+  claim identical(result.existing, unspoiled(old takes, retakes)) and result.needed.is_empty()
+  claim every name: Text {
+    result.spoiled.get(name) == if retakes.has(name) { (old takes).get(name) } else { none }
+  }
 
   spoiled = takes.filter((name, _) => retakes.has(name))
-  var existing = takes
-  existing.retain((name, _) => not retakes.has(name))
+  existing = unspoiled(takes, retakes)
 
   var names = Map<Phrase, Text>()
   for name, said in existing {
@@ -56,6 +62,8 @@ pub fn RecordingList.new(take takes: Recordings, retakes: Set<Text> = Set()) -> 
 
   // These come second, so that a phrase isn't recorded again if it has a good take too.
   for name, said in spoiled {
+    invariant every words, own in names { existing.get(own) == words or spoiled.get(own) == words }
+
     if not names.has(said) { names[said] = name }
   }
 
