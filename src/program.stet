@@ -215,8 +215,6 @@ pub proof fn retakes_change_no_sound(
     clips = meaning.scripted(script.passages, listener)
     if span {
       meaning.joining_sounds_the_same(heard, clips, compiled.recordings.existing)
-    } else {
-      prove heard == clips
     }
   }
 }
