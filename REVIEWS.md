@@ -77,3 +77,72 @@ Each of these follows a rule or a gap that README.md or NOTES.md gives, but coul
 
 The 32-bit hash can still give one name to two phrases in different runs ("Now count to 6673" and "Now
 count to 93372"). The owner settled that in the ticket for `--span`.
+
+## 2027-01-08, of ececdbc: a second look
+
+Two bugs, both of time and memory. No wrong word, tone or pause was seen. The bug above is still open.
+
+### What was tried
+- 20,000 mangled copies of the example's files, with stray marks, combining accents, Hangul parts and
+  invisible characters, half of them with `--span`. None crashed, and each refusal named its file. For
+  the 3,052 that compiled, `todo` matched the JSON, and printed nothing once its lines were added.
+- Chinese, Persian, Hebrew and emoji, wrapped lines, odd spellings of a pause, and an empty script.
+- Other large scripts: 4,000 names, a 365-day course, 1,000 cities tied to 200 countries, and
+  `else if` rules over a questionnaire. With `--span`: 1,000 names, 1,080 repeats of a mantra, one take
+  across 3,000 phrases, and 200,000 unused takes. Each took under 4 s, but for the rules (bug 1).
+
+### Bug 1: a short `else if` chain whose branches test two answers takes minutes and gigabytes
+The app asks which of 17 topics a listener wants, and then which they've tried. The welcome suggests
+the first that they want and haven't tried. That's 54 lines:
+
+    awk -v n=17 'BEGIN {
+      for (i = 0; i < n; i++) print "choice wants" i ": no, yes"
+      for (i = 0; i < n; i++) print "choice tried" i ": no, yes"
+      print "script\nHello. |"
+      for (i = 0; i < n; i++)
+        printf "[%sif wants%d is yes and tried%d is no] Tip %d.\n", i ? "else " : "", i, i, i
+      print "[else] Rest. [end] | Bye."
+    }' > topics.script
+    tmp/main compile topics.script
+
+The right answer is 20 recordings and 8 KB of output, within seconds. With each `tried` choice declared
+just after its `wants`, the same list comes in 0.1 s and 46 MB. README.md gives that advice only for
+`never` lines and `--span`, and this has neither. Nor does any phrase vary but the one tip. The program
+gave the right list, but took:
+
+| Topics (`n`) | Time | Memory |
+|-|-|-|
+| 12 | 2 s | 245 MB |
+| 14 | 11 s (`todo` too) | 892 MB |
+| 16 | 67 s | 4.1 GB |
+| 17 | 162 s | 8.5 GB |
+
+It doesn't take that pattern. A chain of 40 branches, each for two random answers, took 17 s and 1.1 GB
+on 15 four-way choices, and was stopped after 40 s on 20.
+
+### Bug 2: optional passages that begin with their cut take minutes and gigabytes
+This is like the first review's bug, but has no pause. In that review's script, make the first spoken
+line `Hello.`, each tip `[if …] | Tip N. [end]`, and the last line `| Bye.`
+
+The right answer for `n=11` is 102 recordings, within seconds. With the cuts after the words, as in
+`Hello. |` and `[if …] Tip N. | [end]`, each listener gets the same playback, and it compiles in under
+0.1 s and 14 MB, to 9 KB. With the cuts before them, it took 98 s and 7.5 GB, and printed 2.3 MB. For
+`n=9` it took 11 s and 1 GB. README.md's limits don't name this.
+
+### For the owner to decide
+Each of these follows a rule in README.md or NOTES.md, but could hurt a user, and none is warned of.
+
+1. **A wrapped line that begins with `#` loses its words.** `Rest is your`, `#1 priority tonight, so`
+   and `lie down.`, on three lines, are recorded as "Rest is your lie down." Anywhere else that `#` is
+   an error, so that no words get dropped. Should a comment need a space after its `#`?
+2. **A wrapped line in the `--recorded` file can reuse the wrong take.** Let `a.wav: Remember this.` go
+   on to an indented line, `Step one: Breathe.` For `Remember this. | Breathe.`, `todo` prints nothing,
+   and the app is told to play a.wav, which says more, and "Step one", which doesn't exist. It's an
+   error only if the second line has no colon. Should an indented line be refused?
+3. **`--span` misses a take that has no space at the cut,** so it's of little use in Chinese or
+   Japanese. For `请坐下，|闭上眼睛。` and `a.wav: 请坐下，闭上眼睛。`, it asks for two new takes. So it does
+   for `Breathe in—|and out.` Wrapping a Chinese line also adds a space, and loses the match. Should a
+   cut with no space beside it match a take with none?
+4. **A space before `[end]` parts a word from its full stop.** With branches spaced as in README.md,
+   `Time to [if goal is sleep] rest [else] think [end].` asks for "Time to rest ." though
+   `a.wav: Time to rest.` exists. Should a space before punctuation be warned of?
