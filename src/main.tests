@@ -62,6 +62,29 @@ test "a mistake in a script exits with 1, and says where it is" with scenarios {
   })
 }
 
+test "a wrapped line that begins with # is refused, and not skipped" with scenarios {
+  with_tool(() => {
+    advice = `a comment needs a space after its #. To say this mark, write \#`
+    write_file("welcome", "script\nRest is your\n#1 priority tonight, so\nlie down.\n")
+    expect run_command("todo welcome") == failing(1, "welcome:3:1: {advice}")
+    expect run_with_takes("todo welcome", "script\nRest.", "a.wav: Rest is your\n  #1 priority.")
+      == failing(1, "have:2:3: {advice}")
+  })
+}
+
+test "a comment may be indented, and have several marks or no words" with scenarios {
+  with_tool(() => {
+    text =
+      "#\n## Opening\nscript\nRest is your\n  # Stress the next word.\n\\#1 priority. | Breathe.\n"
+    have = "####\n  # From the studio: day one.\nrest.wav: Rest is your \\#1 priority.\n  \n"
+      + "# old.wav: Breathe.\nslow.wav: Breathe.\n"
+    expect run_with_takes("play welcome", text, have) == printing("""
+      play  rest.wav  Rest is your \\#1 priority.
+      play  slow.wav  Breathe.
+      """)
+  })
+}
+
 test "branches, tones and parentheses nest 500 deep, and no deeper" with scenarios {
   with_tool(() => {
     for depth in [500, 501] {
