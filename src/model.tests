@@ -173,6 +173,12 @@ pub fn sounds_of(said: Phrase) -> List<Sound> {
   ear.stretches[0]
 }
 
+// Either file may skip a line only if it has no word, or its first word is nothing but `#` marks.
+pub fn is_blank_or_comment(line: Str) -> Bool {
+  words = unicode.split_where(line, char => char.is_space()).filter(word => not word.is_empty())
+  words.first() is not some(word) or word.replace("#", "").is_empty()
+}
+
 // What a narrator says on being handed these printed words.
 pub fn narrated(words: Str) -> List<Sound> {
   var ear = Ear {}, tones = List<Text>(), input = scan.new(words)

@@ -19,6 +19,19 @@ test "no space or byte-order mark beside a name becomes part of it" {
   expect parse("a.wav: Hello\n{line}").keys() == ["a.wav", "b.wav"]
 }
 
+test "a line is read or refused, unless it's blank or a comment" {
+  start = List.filled_by(each(0..=3), _ => each(" ", "\t", "\u{a0}", "#", "b")).join("")
+  line = start + each("", "b: Bye")
+  text = "a: Hello\n{line}\nc: Rest"
+  if model.is_blank_or_comment(line) {
+    expect parse(text).keys() == ["a", "c"]
+  } else if unicode.trim(line).starts_with("#") or not line.contains(":") {
+    expect parse(text) fails scan.ParseError { line: 2, .. }
+  } else {
+    expect parse(text).keys() == ["a", unicode.trim("{start}b"), "c"]
+  }
+}
+
 test "what's written is read back as the same recordings" (seed: u64) {
   parsed = script.parse(Sample.new(seed).source())
   compiled = program.compile(parsed, Map()) catch _ { return }  // Some samples have no listeners.

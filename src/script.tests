@@ -1,4 +1,5 @@
 import scan
+import ./model
 import ./phrase { Stretch }
 
 const header = "choice goal: sleep, focus, calm\ntones: soft\n"
@@ -42,6 +43,20 @@ test "a comment or a row ends at any kind of line break" {
   expect told("script\nDo\n# Stress this.{end}not\nhurry.")[0] == "Do not hurry."
   expect told("word aim by goal\n sleep: rest{end} focus: think\n else: be\nscript\n\{aim}")
     == ["rest", "think", "be"]
+}
+
+test "a line is spoken or refused, unless it's blank or a comment" {
+  marks = List.filled_by(each(0..=4), _ => each(" ", "\u{a0}", "#", `\#`, "1"))
+  line = marks.join("")
+  text = "script\nDo\n{line}\nrest"
+  if model.is_blank_or_comment(line) {
+    expect told(text)[0] == "Do rest"
+  } else if marks.find("#") is some(at) {
+    column = marks[..at].join("").char_count() + 1
+    expect parse("{header}{text}") fails scan.ParseError { line: 5, column, .. }
+  } else {
+    expect told(text)[0] == "Do {line.replace("\u{a0}", " ")} rest".words().list().join(" ")
+  }
 }
 
 test "no kind of space at the ends of a row is part of it" {
