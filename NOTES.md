@@ -28,6 +28,7 @@ or be warned of?
 9. A recording named by `--retake` is never marked as reused. It isn't an existing recording in any of
    these rules, but its name still stands for its phrase alone.
 10. With `--retake`, every listener hears the same words, tones and pauses as without it.
+11. In either file, a line is skipped only if it's blank or a comment, as README.md defines one.
 
 ## Other rules that a user would notice
 - Every permitted cut is used, except where `--span` plays an existing recording across it. A new
@@ -57,8 +58,9 @@ or be warned of?
 - A line ends at any of Unicode's line breaks, such as a lone CR or a word processor's soft return.
 - Every kind of space is alike, including a no-break one. Those at the ends of a row or of a
   recording's name aren't part of it, and nor is a byte-order mark at the start of a line.
-- A `#` that doesn't begin a line is an error unless it's escaped, so that no comment gets spoken and
-  no words get dropped.
+- A `#` that doesn't begin a comment's line is an error in spoken text unless it's escaped, so that no
+  comment gets spoken and no words get dropped. One that begins any other line is reported before the
+  file's other mistakes. So a recording's name can't begin with `#`.
 - Branches, tones and parentheses can nest 500 deep. Deeper is an error, and not a crash.
 - A word can have one `else` row, which comes last. It's allowed even if no option is left for it.
 - A substitution is warned of only if no listener comes to it, and one of its rows isn't blank.

@@ -22,13 +22,14 @@ test "no space or byte-order mark beside a name becomes part of it" {
 test "a line is read or refused, unless it's blank or a comment" {
   start = List.filled_by(each(0..=3), _ => each(" ", "\t", "\u{a0}", "#", "b")).join("")
   line = start + each("", "b: Bye")
+  name = unicode.trim(line.cut(':').0)
   text = "a: Hello\n{line}\nc: Rest"
   if model.is_blank_or_comment(line) {
     expect parse(text).keys() == ["a", "c"]
-  } else if unicode.trim(line).starts_with("#") or not line.contains(":") {
+  } else if name.starts_with("#") or name.contains("\t") or not line.contains(":") {
     expect parse(text) fails scan.ParseError { line: 2, .. }
   } else {
-    expect parse(text).keys() == ["a", unicode.trim("{start}b"), "c"]
+    expect parse(text).keys() == ["a", name, "c"]
   }
 }
 

@@ -4,14 +4,32 @@ import scan { Scanner }
 import unicode
 
 // Returns the text without comments, with the same line numbers, and with LF for each line break.
-pub fn clean(text: Str) -> Text {
-  unicode.split_where(text.replace("\r\n", "\n"), is_line_break).map(clean_line).join("\n")
+// Fails if a line that's left begins with `#`.
+pub fn clean(file: Str) -> Text {
+  text = unicode.split_where(file.replace("\r\n", "\n"), is_line_break).map(clean_line).join("\n")
+  var input = scan.new(text)
+  while not input.is_at_end() {
+    skip_blanks(edit input)
+    if input.peek_byte() == '#' {
+      fail input.error(`a comment needs a space after its #. To say this mark, write \#`)
+    }
+
+    _ = input.eat_chars_while(char => char != '\n')
+    _ = input.eat("\n")
+  }
+
+  text
 }
 
 fn clean_line(typed: Str) -> Str {
   line = typed.trim_prefix("\u{feff}")  // Files that were joined each bring a byte-order mark.
-  if unicode.trim(line).starts_with("#") { return "" }
+  if is_comment(line) { return "" }
   unicode.split_suffix_where(line, is_blank).0
+}
+
+fn is_comment(line: Str) -> Bool {
+  (marks, rest) = unicode.split_prefix_where(unicode.trim(line), char => char == '#')
+  not marks.is_empty() and (scan.new(rest).peek() is not some(next) or is_blank(next))
 }
 
 // These are all of Unicode's, since text is often pasted from a word processor.

@@ -104,7 +104,7 @@ fn Typist.new_line(edit self) {
   @add("\n")
   if @rng.below(2) == 0 {
     @blank()
-    @add_any(["\n", "# a | [end] \\\n", "#<b\n"])
+    @add_any(["\n", "# a | [end] \\\n", "##\t<b\n", "#\n"])
   }
 }
 
