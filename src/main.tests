@@ -72,6 +72,14 @@ test "a wrapped line that begins with # is refused, and not skipped" with scenar
   })
 }
 
+test "a --recorded line that's wrapped onto an indented one is refused" with scenarios {
+  with_tool(() => {
+    have = "a.wav: Remember this.\n  Step one: Breathe.\n"
+    expect run_with_takes("todo welcome", "script\nRemember this. | Breathe.\n", have)
+      == failing(1, "have:2:3: this line is indented. Keep each recording on one line")
+  })
+}
+
 test "a comment may be indented, and have several marks or no words" with scenarios {
   with_tool(() => {
     text =
