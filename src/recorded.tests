@@ -1,7 +1,10 @@
+import random
 import scan
+import ./draw
 import ./model { Sample }
 import ./program
 import ./script
+import ./typist
 
 test "spacing doesn't matter, and a line can be repeated" {
   found = parse("# May\ntake 1.wav : <low>Lie</low>  <low>down</low>\n\nb: \\#1\nb:\\#1")
@@ -31,6 +34,21 @@ test "a line is read or refused, unless it's blank or a comment" {
   } else {
     expect parse(text).keys() == ["a", name, "c"]
   }
+}
+
+test "wherever a line is wrapped and indented, the file is refused" (seed: u64) {
+  var rng = random.new(seed)
+  sample = Sample.new(seed)
+  drawn = typist.recorded_file(sample, draw.studio(seed, sample))
+  text = drawn + "\nlast.wav: Do this. Step one: Breathe."
+  words = text.split(' ').list()
+  indent = draw.one_of(edit rng, ["\n ", "\r\n\t", "\u{2028}\u{a0}", "\n\u{feff}\u{3000} "])
+  breaks = List.filled_by(words.size, at => at).filter(at => {
+    at > 0 and words[at].get(0) is some(first) and first.is_letter()
+  })
+
+  at = draw.one_of(edit rng, breaks)
+  expect parse(words[..at].join(" ") + indent + words[at..].join(" ")) fails scan.ParseError { .. }
 }
 
 test "what's written is read back as the same recordings" (seed: u64) {
