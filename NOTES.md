@@ -56,8 +56,8 @@ or be warned of?
 - A name has to be declared before it's used. `and`, `or`, `not`, `is` and `else` can't be names.
 - `and` binds more tightly than `or`.
 - A line ends at any of Unicode's line breaks, such as a lone CR or a word processor's soft return.
-- Every kind of space is alike, including a no-break one. Those at the ends of a row or of a
-  recording's name aren't part of it, and nor is a byte-order mark at the start of a line.
+- Every kind of space is alike, including a no-break one. Any kind makes an indent. Those at the ends of
+  a row or after a recording's name aren't part of it, and nor is a byte-order mark at the start of a line.
 - A `#` that doesn't begin a comment's line is an error in spoken text unless it's escaped, so that no
   comment gets spoken and no words get dropped. One that begins any other line is reported before the
   file's other mistakes. So a recording's name can't begin with `#`.

@@ -12,7 +12,15 @@ import ./source
 pub fn parse(file: Str) -> Recordings {
   text = source.clean(file)
   var input = scan.new(text), found = Recordings()
-  while input.skip_to_token() is not none {
+  loop {
+    _ = input.eat_while("\n")
+    if input.is_at_end() { return found }
+
+    // This may be the second half of a wrapped line, which mustn't be taken for a recording.
+    if not input.eat_chars_while(source.is_blank).is_empty() {
+      fail input.error("this line is indented. Keep each recording on one line")
+    }
+
     at = input.offset()
     name = unicode.trim(input.eat_chars_while(char => char is not ':' | '\n'))
     is_unprintable = name.char_list().any(char => char.is_unsafe_to_print())
@@ -25,8 +33,6 @@ pub fn parse(file: Str) -> Recordings {
       fail input.error_at(at, "{name} is already the name of a different recording")
     }
   }
-
-  found
 }
 
 fn read_phrase(edit input: Scanner) -> Phrase {

@@ -18,7 +18,7 @@ expect written(parse("cafe\u{301}.wav: cafe\u{301}")) == "\ncafe\u{301}.wav: caf
 expect parse("a: <low>e</low><low>\u{301}</low>") == parse("a: <low>\u{e9}</low>")
 
 test "no space or byte-order mark beside a name becomes part of it" {
-  line = each("b.wav\u{a0}: Bye", "\u{3000}b.wav: Bye", "\u{feff}b.wav: Bye")
+  line = each("b.wav\u{a0}: Bye", "b.wav\u{3000}: Bye", "\u{feff}b.wav: Bye")
   expect parse("a.wav: Hello\n{line}").keys() == ["a.wav", "b.wav"]
 }
 
@@ -29,7 +29,7 @@ test "a line is read or refused, unless it's blank or a comment" {
   text = "a: Hello\n{line}\nc: Rest"
   if model.is_blank_or_comment(line) {
     expect parse(text).keys() == ["a", "c"]
-  } else if name.starts_with("#") or name.contains("\t") or not line.contains(":") {
+  } else if not line.starts_with("b") or name.contains("\t") or not line.contains(":") {
     expect parse(text) fails scan.ParseError { line: 2, .. }
   } else {
     expect parse(text).keys() == ["a", name, "c"]
@@ -62,6 +62,7 @@ test "a mistake is named and placed" {
     ("Hello\nb: Bye", "expected a recording's name, a colon and its words"),
     (": Hello", "expected a recording's name, a colon and its words"),
     ("b\u{1b}: Bye", "expected a recording's name, a colon and its words"),
+    ("\u{3000}b.wav: Bye", "this line is indented. Keep each recording on one line"),
     ("b:", "expected the recording's words"),
     ("a: Bye", "a is already the name of a different recording"),
     ("b: One | two", "a recording has no cuts"),

@@ -47,7 +47,8 @@ pub fn script(sample: Sample) -> Typed {
 pub fn recorded_file(sample: Sample, studio: Studio) -> Text {
   var typist = Typist { sample, rng: random.new(sample.layout_seed), is_in_row: true }
   for name, sounds in studio {
-    typist.padded(name)
+    typist.add(name)
+    typist.blank()
     typist.add(":")
     for sound in sounds {
       typist.text(" ")
