@@ -489,6 +489,29 @@ test "--retake refuses the first name that isn't exactly a recording's" with sce
   })
 }
 
+fn unlisted_warning(name: Str) -> Text {
+  "have: warning: {name} isn't in the recording list and won't be recorded again, so delete its line"
+}
+
+test "each command warns of a spoiled take that won't be recorded again" with scenarios {
+  with_tool(() => {
+    text = "script\nSit down, | and rest."
+    have = "sit.wav: Sit down, and rest."
+    for command in ["compile welcome", "compile welcome --json", "todo welcome", "play welcome"] {
+      without = run_with_takes("{command} --span", text, "")
+      expect run_with_takes("{command} --span --retake sit.wav", text, have)
+        == CommandResult { ..without, stderr: "{unlisted_warning("sit.wav")}\n" }
+    }
+
+    have_two = "click.wav: Rest.\ngood.wav: Rest."
+    expect run_with_takes("play welcome --retake click.wav", "script\nRest.", have_two)
+      == CommandResult {
+        stdout: "play  good.wav  Rest.\n",
+        stderr: "{unlisted_warning("click.wav")}\n",
+      }
+  })
+}
+
 test "with --span, a spoiled take is recorded again only for one phrase" with scenarios {
   with_tool(() => {
     text = "script\nWelcome. | Sit down, | and rest."
