@@ -762,3 +762,28 @@ test "--retake prints the model's playback, and asks for just the takes it lacks
     expect todo.lines().all(line => without_span.lines().has(line))
   })
 }
+
+test "each retake is listed to record, or else warned of once and in order" (seed: u64, span: Bool)
+    with scenarios {
+  sample = draw.choppy_sample(seed)
+  if sample.listeners().is_empty() { return }
+
+  var rng = random.new(seed)
+  studio = draw.spanning_studio(seed, sample)
+  given = List.filled_by(rng.below(studio.size + 1), _ => draw.one_of(edit rng, studio.keys()))
+  retaking = "drawn --recorded have" + given.map(name => " --retake '{name}'").join("")
+  options = if span { "{retaking} --span" } else { retaking }
+  answers = sample.answers(sample.listeners()[0]).map((choice, option) => " {choice}={option}")
+  with_tool(() => {
+    write_file("drawn", sample.source())
+    write_file("have", typist.recorded_file(sample, studio))
+    todo = run_command("todo {options}").stdout
+    unlisted = Set.of(given).keys().filter(name => not todo.contains("\n{name}: "))
+    for command in ["compile {options}", "todo {options}", "play {options}{answers.join("")}"] {
+      ran = run_command(command)
+      expect ran.exit_code == 0
+      expect ran.stderr.lines().filter(line => line.starts_with("have:")).map(line => copy line)
+        == unlisted.map(name => unlisted_warning(name))
+    }
+  })
+}
