@@ -1,15 +1,7 @@
 # Notes
 
 ## Open questions about the spec
-The ticket for `--retake` says that a spoiled take is recorded again and goes on being played. In three
-cases that would break a rule below, so the rule is kept and the take isn't listed. Its line serves
-again once the option is left off, though nobody has redone it. Should any of these be recorded anyway,
-or be warned of?
-- The file has a good take of the same phrase, which is reused instead (rule 4). With `--span`, good
-  takes that cover the phrase can replace it too (rule 8).
-- With `--span`, the spoiled take stood for several phrases. Recording it again would cost a take that
-  isn't needed without `--span` (rule 7), so its phrases are played as if it weren't in the file.
-- No listener hears its words (rule 5).
+None.
 
 ## Rules that must always hold
 1. Every listener hears exactly the words that the script gives them, in their tones, with the
@@ -29,6 +21,7 @@ or be warned of?
    these rules, but its name still stands for its phrase alone.
 10. With `--retake`, every listener hears the same words, tones and pauses as without it.
 11. In either file, a line is skipped only if it's blank or a comment, as README.md defines one.
+12. Every take that `--retake` names is either listed to record or warned of as unlisted, and never both.
 
 ## Other rules that a user would notice
 - Every permitted cut is used, except where `--span` plays an existing recording across it. A new

@@ -78,6 +78,15 @@ fn compile(file: cli.File, options: Options) -> Program {
     io.print_error("{file}: warning: {name} is just \"{said.plain()}\". Is a cut misplaced?")
   }
 
+  if options.recorded is some(list) {
+    for name in warnings.unlisted(retakes, compiled.recordings) {
+      io.print_error(
+        "{list}: warning: {name} isn't in the recording list and won't be recorded again, "
+          + "so delete its line"
+      )
+    }
+  }
+
   compiled
 }
 

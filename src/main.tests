@@ -493,6 +493,11 @@ fn unlisted_warning(name: Str) -> Text {
   "have: warning: {name} isn't in the recording list and won't be recorded again, so delete its line"
 }
 
+// The lines are printed, with a warning of this unlisted take.
+fn printing_without(name: Str, lines: Str) -> CommandResult {
+  CommandResult { ..printing(lines), stderr: "{unlisted_warning(name)}\n" }
+}
+
 test "each command warns of a spoiled take that won't be recorded again" with scenarios {
   with_tool(() => {
     text = "script\nSit down, | and rest."
@@ -505,10 +510,7 @@ test "each command warns of a spoiled take that won't be recorded again" with sc
 
     have_two = "click.wav: Rest.\ngood.wav: Rest."
     expect run_with_takes("play welcome --retake click.wav", "script\nRest.", have_two)
-      == CommandResult {
-        stdout: "play  good.wav  Rest.\n",
-        stderr: "{unlisted_warning("click.wav")}\n",
-      }
+      == printing_without("click.wav", "play  good.wav  Rest.")
   })
 }
 
@@ -521,7 +523,7 @@ test "with --span, a spoiled take is recorded again only for one phrase" with sc
 
     // To record all of sit.wav would cost a take that isn't needed without --span.
     expect run_spanning("todo welcome --retake sit.wav", text, have)
-      == printing("\nsit-down-f0c8bc1e: Sit down,\nand-rest-2d8b5109: and rest.")
+      == printing_without("sit.wav", "\nsit-down-f0c8bc1e: Sit down,\nand-rest-2d8b5109: and rest.")
   })
 }
 
@@ -531,9 +533,9 @@ test "--span plays a good take in place of a spoiled one" with scenarios {
     have = ["a: In, hold,", "b: out.", "c: In,", "d: hold, out.", "e: In, hold,"]
     expect run_spanning("play welcome", text, have) == printing("play  a  In, hold,\nplay  b  out.")
     expect run_spanning("play welcome --retake a", text, have)
-      == printing("play  e  In, hold,\nplay  b  out.")
+      == printing_without("a", "play  e  In, hold,\nplay  b  out.")
     expect run_spanning("play welcome --retake b", text, have)
-      == printing("play  c  In,\nplay  d  hold, out.")
+      == printing_without("b", "play  c  In,\nplay  d  hold, out.")
   })
 }
 

@@ -4,7 +4,8 @@ import scan
 import unicode
 import ./audiences { Diagram }
 import ./phrase { Phrase }
-import ./recordings { Recordings }
+import ./program
+import ./recordings { RecordingList, Recordings }
 import ./script { Script }
 
 // The places of the passages that no possible listener comes to, one for each line.
@@ -25,6 +26,29 @@ pub fn unheard(script: Script) -> List<scan.Position> {
   var places = missed.map(passage => lines.position(passage.at))
   places.dedup_by(place => place.line)
   places
+}
+
+// The spoiled takes that nobody is asked to redo, in the order given.
+pub fn unlisted(retakes: Set<Text>, list: RecordingList) -> List<Text> {
+  claim every name: Text {
+    result.has(name) == (retakes.has(name) and not list.needed.has(name))
+  }
+
+  retakes.keys().filter(name => not list.needed.has(name))
+}
+
+// A spoiled take is either left to record or warned of, and never both.
+pub proof fn no_retake_is_missed(
+  script: Script,
+  takes: Recordings,
+  span: Bool,
+  retakes: Set<Text>,
+) {
+  claim if program.compile(script, takes, span, retakes) returns compiled {
+    every name in retakes {
+      compiled.recordings.to_record().has(name) != unlisted(retakes, compiled.recordings).has(name)
+    }
+  }
 }
 
 // The recordings that are only punctuation, as after a cut that comes just before a full stop.
