@@ -1,3 +1,5 @@
+import random { Rng }
+import ./draw
 import ./model { Sample, Sound }
 import ./phrase
 
@@ -85,5 +87,49 @@ test "each listener hears what the model says, joined at the same places" (seed:
 
   for step in steps {
     expect sample.listeners().any(listener => step.when.holds(listener))
+  }
+}
+
+// An optional passage, whose words never run on into a neighbor's if that has its cuts alike.
+fn optional_passage(edit rng: Rng, words: Str, is_cut_first: Bool) -> Text {
+  var parts: List<Text> = match rng.below(6) {
+    0 => ["|"]
+    1 => []
+    2 => ["|", words, "|"]
+    else => if is_cut_first { ["|", words] } else { [words, "|"] }
+  }
+
+  for at in reverse 0..=parts.size {
+    if rng.below(2) == 0 {
+      parts.insert(at, draw.one_of(edit rng, ["[pause 1s]", "[pause 2s]"]))
+    }
+  }
+
+  parts.join(draw.one_of(edit rng, [" ", ""]))
+}
+
+test "wherever their cuts and pauses are, optional passages' steps only add up" (seed: u64) {
+  var rng = random.new(seed)
+  declared = List.filled_by(12, n => "choice c{n}: no, yes\n").join("")
+  cut_last_count = rng.below(13)
+  passages = List
+    .filled_by(12, n => {
+      "[if c{n} is yes]{optional_passage(edit rng, "Tip {n}.", n >= cut_last_count)}[end]"
+    })
+    .join("\n")
+
+  // Meanwhile, other listeners may be in the middle of a phrase.
+  text = draw.one_of(edit rng, [
+    "Hello. | {passages} | Bye.",
+    "Hello. {if cut_last_count > 0 { "|" } else { "" }} {passages}",
+    "Hello, [if goal is sleep] | {passages} | [else] friend, [end] and bye.",
+  ])
+
+  steps = steps_of(text, declared)
+  expect steps.size <= 5 + text.count("Tip") + 2 * text.count("[pause")
+
+  // No step depends on more than its own passage and a neighbor.
+  for step in steps {
+    expect (List.filled_by(12, n => "c{n} is").count(test => step.contains(test))) <= 2
   }
 }
