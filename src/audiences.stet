@@ -33,6 +33,9 @@ const max_cached = 1_000_000
 
 pub fn Diagram.new() -> Diagram { Diagram {} }
 
+// This measures the work that has been done, since no fork is ever removed.
+pub fn Diagram.fork_count(self) -> Size { @forks.size }
+
 fn is_among(audience: Audience, fork_count: Int) -> Bool {
   audience is not :fork(at) or at < fork_count
 }

@@ -2,21 +2,23 @@
 //
 // It goes through the script once for all listeners. It sorts them by their drafts, and at a cut
 // those become steps of the playback. So the work depends on how many variations there are between
-// two cuts, and not on how many listeners there are.
+// two cuts, and not on how many listeners there are. Before a cut or a pause that's only for some,
+// it also plays the drafts that lookahead.stet finds needn't wait for their own cut.
 
 import ./audiences { Audience, Diagram }
 import ./conditions { Choice, Condition }
 import ./describe
 import ./drafting { Cue, Part, clips, cues_in, scripted_part }
 import ./groups { Groups, add, are_known, are_parts_of, is_in, is_in_none, is_only_in }
+import ./lookahead
 import ./markup { Passage }
 import ./meaning { Clip, after_reading, clips_of, scripted, since_last_cut, until_last_cut }
 import ./phrase { Piece }
 import ./script { Script }
 
 // A listener hears the cues whose conditions hold for them, in order. `cut` is the position among
-// the passages of the cut that comes after the cue. Nobody hears two phrases that have the same
-// one.
+// the passages at which the cue was found to be complete. Nobody hears two phrases that have the
+// same one.
 pub data Step { when: Condition, cue: Cue, cut: Size }
 
 pub data NoListeners {}
@@ -63,6 +65,7 @@ pub fn expand(script: Script) -> List<Step> {
   possible = diagram.meeting(script.possible())
   if possible is :nobody { fail NoListeners {} }
 
+  speaking = lookahead.with_words_to_come(edit diagram, script.passages)
   var steps = List<Step>(), drafts = Groups<Piece>()
   drafts[[]] = possible
   for at, passage in script.passages {
@@ -81,6 +84,14 @@ pub fn expand(script: Script) -> List<Step> {
     }
 
     audience = diagram.meeting(passage.when)
+    if passage.is_break() and audience is not :everybody {
+      ready = lookahead.ready(edit diagram, drafts, speaking[at])
+      if ready is not :nobody {
+        steps.append(steps_at_cut(edit diagram, drafts, at, ready, possible, script.choices))
+        drafts = advance(edit diagram, drafts, ready, Passage { ..passage, content: :cut })
+      }
+    }
+
     if passage.content is :cut {
       steps.append(steps_at_cut(edit diagram, drafts, at, audience, possible, script.choices))
     }

@@ -17,6 +17,11 @@ pub fn Passage.is_blank(self) -> Bool {
   @content is :say(pieces) and pieces.all(piece => piece is :space)
 }
 
+// It's a cut, or it has pauses and no words.
+pub fn Passage.is_break(self) -> Bool {
+  @content is not :say(pieces) or not (@is_blank() or phrase.has_text(pieces))
+}
+
 // The names that the text may use. If `tones` is none, any tone is allowed.
 pub data Scope {
   choices: List<Choice> = [],

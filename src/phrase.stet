@@ -15,6 +15,8 @@ pub data Run { text: Words, tones: List<Text> = [] }
 // Two texts with nothing between them are parts of one word, as in `{name}'s`.
 pub type Piece = text(Run) | space | pause(Seconds)
 
+pub fn has_text(pieces: [Piece]) -> Bool { pieces.any(piece => piece is :text(_)) }
+
 // What a narrator records in one go. It has one form however the script pieced it together, so two
 // phrases are equal just when their words, tones and inner pauses match.
 pub type Phrase { pub readonly pieces: List<Piece> }
