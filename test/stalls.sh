@@ -77,3 +77,23 @@ pause  2s
 pause  2s
 play   bye-d34d6c96    Bye.
 END
+
+# The first of 17 topics that a listener wants and hasn't tried.
+{
+  seq -f 'choice wants%g: no, yes' 0 16
+  seq -f 'choice tried%g: no, yes' 0 16
+  printf 'script\nHello. |\n'
+  seq 0 16 | sed 's/.*/[else if wants& is yes and tried& is no] Tip &./; 1s/else //'
+  echo '[else] Rest. [end] | Bye.'
+} > topics
+listener="$(seq -f 'wants%g=yes' 0 16) $(seq -f 'tried%g=yes' 0 14) tried15=no tried16=no"
+expect_quick topics 20 $listener <<END
+play  hello-2d8bd7d9   Hello.
+play  tip-15-c6549d96  Tip 15.
+play  bye-d34d6c96     Bye.
+END
+
+run todo topics | sed 's/.*: //' > todo
+{ printf '\nHello.\n'; seq -f 'Tip %g.' 0 16; printf 'Rest.\nBye.\n'; } | diff - todo
+grep '^choice' topics > declared
+run compile topics | grep '^choice' | diff - declared
