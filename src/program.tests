@@ -1,5 +1,8 @@
+import random
+import ./draw
 import ./model { Sample, Sound }
 import ./recorded
+import ./warnings
 
 // Compiles the sample where another one has been recorded. They often have phrases in common.
 fn compile_after(sample: Sample, earlier: Sample) -> Program {
@@ -53,4 +56,41 @@ test "a letter is recorded once, even if a mark comes between it and its accent"
   todo = compile(parsed, Map()).recordings.to_record()
   expect todo.size == 1
   expect compile(parsed, recorded.parse(recorded.written(todo))).recordings.to_record().is_empty()
+}
+
+// It fails by running out of time, since the work can double with each branch.
+test "a chain compiles however its choices are declared, and picks the first branch" (
+  seed: u64,
+  span: Bool,
+) {
+  var rng = random.new(seed)
+  count = 24
+  names = List.filled_by(count, n => ["a{n}", "b{n}", "c{n}"]).flat_map(three => copy three)
+  shuffled = draw.some_of(edit rng, names + ["time"], names.size + 1)
+  test = draw.one_of(edit rng, [
+    "a@ is yes and b@ is yes",
+    "b@ is not no and (a@ is yes or c@ is yes)",
+    "time is yes and a@ is yes and b@ is yes",
+  ])
+
+  (link, last_end) =
+    draw.one_of(edit rng, [("[else ", "[end]"), ("[else][", "[end]".repeat(count))])
+  words = draw.one_of(edit rng, ["Tip @.", `Tip @, {time}.`])
+  branches = List.filled_by(count, n => "if {test}] {words} ".replace("@", "{n}")).join(link)
+
+  // What comes first may mention the choices in an order that's no better than the declared one.
+  lead = draw.one_of(edit rng, [0, count])
+  asked = List.filled_by(lead, n => "[if a{n} is no and a{(n + 1) % count} is no] Oh. | [end]")
+  declared = shuffled.map(name => "choice {name}: no, yes\n").join("")
+  parsed = script.parse("{declared}script\n{asked.join("")}[{branches} [else] Rest. {last_end}")
+  program = compile(parsed, Map(), span)
+  expect program.choices.map(choice => choice.name) == shuffled
+  expect warnings.unheard(parsed).is_empty()
+
+  first = rng.below(count)
+  refused = List.filled_by(first, n => "b{n}")
+  listener = shuffled.map(name => if refused.has(name) { 0 } else { 1 })
+  expect program.actions_for(listener) is [:play(name)]
+    and program.recordings.needed[name].plain()
+      == words.replace("@", "{first}").replace(`{time}`, "yes")
 }
