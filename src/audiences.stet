@@ -1,13 +1,14 @@
 // Sets of listeners, kept as a decision diagram so that nobody has to list them one by one.
 //
 // A fork sends a listener one way if their option for a choice is below some position, and the
-// other way if it isn't. Forks are shared, and along any path they're in order of choice and then
-// position. So each set has just one form, and `==` tells whether two audiences have the same
-// listeners.
+// other way if it isn't. Forks are shared, and along any path they're in order of the choice's
+// rank and then of position. So each set has just one form, and `==` tells whether two audiences
+// have the same listeners.
 
 part audiences_proofs
 
 import ./conditions { Choice, Condition, option_of }
+import ./order { Order }
 
 // A set of listeners. It only has a meaning in the Diagram that it came from.
 pub type Audience = nobody | everybody | fork(Size)
@@ -15,9 +16,10 @@ pub type Audience = nobody | everybody | fork(Size)
 // A position in a list, which has room for 2^48 items.
 type Position = Int where 0 <= it < 1 << 48
 
-data Fork { choice: Position, split: Position, below: Audience, above: Audience }
+data Fork { rank: Position, split: Position, below: Audience, above: Audience }
 
 pub type Diagram {
+  order: Order,
   forks: List<Fork> = [],
   positions: Map<Fork, Size> = Map(),
   selected: Map<(Audience, Audience, Audience), Audience> = Map(),  // `select`'s earlier answers
@@ -31,7 +33,8 @@ pub type Diagram {
 // A larger cache would only take memory.
 const max_cached = 1_000_000
 
-pub fn Diagram.new() -> Diagram { Diagram {} }
+// The order changes no answer, but it decides how many forks an audience takes.
+pub fn Diagram.new(take order: Order = Order.declared()) -> Diagram { Diagram { order } }
 
 // This measures the work that has been done, since no fork is ever removed.
 pub fn Diagram.fork_count(self) -> Size { @forks.size }
@@ -44,7 +47,7 @@ fn is_among(audience: Audience, fork_count: Int) -> Bool {
 pub fn Diagram.knows(self, audience: Audience) -> Bool { is_among(audience, @forks.size) }
 
 pub spec fn Diagram.includes(self, audience: Audience, listener: [Int]) -> Bool {
-  leads_in(@forks, audience, listener)
+  leads_in(@forks, audience, @order.ranked(listener))
 }
 
 pub spec fn Diagram.is_within(self, part: Audience, whole: Audience) -> Bool {
@@ -60,15 +63,20 @@ pub spec fn Diagram.member(self, audience: Audience) -> [Int] {
   claim result.size <= 1 << 48
   claim every option in result { -1 <= option < 1 << 48 }
   claim if @knows(audience) and audience is not :nobody { @includes(audience, result) } by {
+    found = member_of(@forks, audience)
     member_is_in(@forks, audience)
+    ignores_earlier_forks(@forks, audience, -1, 0, found, @order.ranked(result))
   }
 
-  member_of(@forks, audience)
+  @order.unranked(member_of(@forks, audience))
 }
 
 // The audiences of an earlier diagram are still here, with the same listeners.
-pub spec fn Diagram.extends(self, earlier: Diagram) -> Bool { earlier.forks.is_prefix_of(@forks) }
+pub spec fn Diagram.extends(self, earlier: Diagram) -> Bool {
+  identical(@order, earlier.order) and earlier.forks.is_prefix_of(@forks)
+}
 
+// This and the private functions below take a listener's options by rank.
 spec fn leads_in(forks: [Fork], audience: Audience, listener: [Int]) -> Bool {
   decreases forks.size
 
@@ -77,20 +85,20 @@ spec fn leads_in(forks: [Fork], audience: Audience, listener: [Int]) -> Bool {
 }
 
 spec fn Fork.side_of(self, listener: [Int]) -> Audience {
-  if option_of(listener, @choice) < @split { @below } else { @above }
+  if option_of(listener, @rank) < @split { @below } else { @above }
 }
 
-// The audience's top fork, if it has one, is at this choice and split or comes after them.
-spec fn starts_from(forks: [Fork], audience: Audience, choice: Int, split: Int) -> Bool {
+// The audience's top fork, if it has one, is at this rank and split or comes after them.
+spec fn starts_from(forks: [Fork], audience: Audience, rank: Int, split: Int) -> Bool {
   :fork(at) = audience else return true
   top = forks.get(at) else return false
-  top.choice > choice or (top.choice == choice and top.split >= split)
+  top.rank > rank or (top.rank == rank and top.split >= split)
 }
 
 // Those who are below a split have nothing more to be asked about its choice.
 spec fn is_ordered(forks: [Fork], fork: Fork) -> Bool {
-  starts_from(forks, fork.below, fork.choice + 1, 0)
-    and starts_from(forks, fork.above, fork.choice, fork.split + 1)
+  starts_from(forks, fork.below, fork.rank + 1, 0)
+    and starts_from(forks, fork.above, fork.rank, fork.split + 1)
 }
 
 spec fn starts_no_earlier(
@@ -107,7 +115,7 @@ spec fn starts_no_earlier(
 spec fn starts_after(forks: [Fork], audience: Audience, other: Audience) -> Bool {
   other is :fork(at)
     and forks.get(at) is some(top)
-    and starts_from(forks, audience, top.choice, top.split)
+    and starts_from(forks, audience, top.rank, top.split)
 }
 
 // `found` is the right answer to a call of `select`.
@@ -178,10 +186,11 @@ pub fn Diagram.choosing(edit self, choice: Int, options: [Int]) -> Audience {
     @includes(result, listener) == options.has(option_of(listener, choice))
   }
 
+  rank = @order.rank_of(choice)
   var found = Audience.nobody
   for option in reverse options {
-    up_to = @add(Fork { choice, split: option + 1, below: :everybody, above: :nobody })
-    just = @add(Fork { choice, split: option, below: :nobody, above: up_to })
+    up_to = @add(Fork { rank, split: option + 1, below: :everybody, above: :nobody })
+    just = @add(Fork { rank, split: option, below: :nobody, above: up_to })
     found = @either(just, found)
   }
 
@@ -231,7 +240,7 @@ pub fn Diagram.example(self, audience: Audience, choices: [Choice]) -> List<Int>
   while rest is :fork(at) {
     fork = @forks[at]
     if fork.below is :nobody {
-      listener[fork.choice] = fork.split
+      listener[@order.choice_at(fork.rank)] = fork.split
       rest = fork.above
     } else {
       rest = fork.below
@@ -245,35 +254,36 @@ pub fn Diagram.example(self, audience: Audience, choices: [Choice]) -> List<Int>
 // on all of those is in it either. None of the choices could be left out.
 pub fn Diagram.choices_that_exclude(self, audience: Audience, listener: [Int]) -> List<Int> {
   var needed = List<Int>(), reachable: List<Audience> = [audience]
-  for choice, option in listener {
+  for rank in 0..listener.size {
+    choice = @order.choice_at(rank)
     var by_any_option = Set<Audience>()
-    for start in reachable { @add_outcomes(edit by_any_option, start, choice) }
+    for start in reachable { @add_outcomes(edit by_any_option, start, rank) }
 
     if by_any_option.any(rest => @has(rest, listener)) {
       needed.push(choice)
-      reachable = reachable.map(start => @outcome(start, choice, option))
+      reachable = reachable.map(start => @outcome(start, rank, listener[choice]))
     } else {
       reachable = by_any_option.keys()
     }
   }
 
-  needed
+  needed.sorted()
 }
 
 pub fn Diagram.has(self, audience: Audience, listener: [Int]) -> Bool {
   var rest = audience
   while rest is :fork(at) {
     fork = @forks[at]
-    rest = if listener[fork.choice] < fork.split { fork.below } else { fork.above }
+    rest = if listener[@order.choice_at(fork.rank)] < fork.split { fork.below } else { fork.above }
   }
 
   rest is :everybody
 }
 
-// Where the audience's top forks for `choice` lead for one option.
-fn Diagram.outcome(self, audience: Audience, choice: Int, option: Int) -> Audience {
+// Where the audience's top forks for `rank` lead for one option.
+fn Diagram.outcome(self, audience: Audience, rank: Int, option: Int) -> Audience {
   var rest = audience
-  while rest is :fork(at) and @forks[at].choice == choice {
+  while rest is :fork(at) and @forks[at].rank == rank {
     rest = if option < @forks[at].split { @forks[at].below } else { @forks[at].above }
   }
 
@@ -281,9 +291,9 @@ fn Diagram.outcome(self, audience: Audience, choice: Int, option: Int) -> Audien
 }
 
 // Adds where they lead for every option.
-fn Diagram.add_outcomes(self, edit outcomes: Set<Audience>, audience: Audience, choice: Int) {
+fn Diagram.add_outcomes(self, edit outcomes: Set<Audience>, audience: Audience, rank: Int) {
   var rest = audience
-  while rest is :fork(at) and @forks[at].choice == choice {
+  while rest is :fork(at) and @forks[at].rank == rank {
     outcomes.add(@forks[at].below)
     rest = @forks[at].above
   }
@@ -302,13 +312,13 @@ fn Diagram.select(edit self, test: Audience, inside: Audience, outside: Audience
   if inside is :everybody and outside is :nobody { return test }
   if @selected.get((test, inside, outside)) is some(known) { return known }
 
-  (choice, split) = @first_fork(outside, @first_fork(inside, @first_fork(test, past_all_forks)))
-  (test_below, test_above) = @sides(test, choice, split)
-  (inside_below, inside_above) = @sides(inside, choice, split)
-  (outside_below, outside_above) = @sides(outside, choice, split)
+  (rank, split) = @first_fork(outside, @first_fork(inside, @first_fork(test, past_all_forks)))
+  (test_below, test_above) = @sides(test, rank, split)
+  (inside_below, inside_above) = @sides(inside, rank, split)
+  (outside_below, outside_above) = @sides(outside, rank, split)
   below = @select(test_below, inside_below, outside_below)
   above = @select(test_above, inside_above, outside_above)
-  found = @add(Fork { choice, split, below, above })
+  found = @add(Fork { rank, split, below, above })
 
   if @selected.size >= max_cached { @selected.clear() }
   @selected[(test, inside, outside)] = found
@@ -317,31 +327,33 @@ fn Diagram.select(edit self, test: Audience, inside: Audience, outside: Audience
 
 const past_all_forks = (Int.max_value(), Int.max_value())
 
-// The choice and split of the audience's top fork, if that comes before `other`.
+// The rank and split of the audience's top fork, if that comes before `other`.
 fn Diagram.first_fork(self, audience: Audience, other: (Int, Int)) -> (Int, Int) {
   :fork(at) = audience else return other
-  own = (@forks[at].choice, @forks[at].split)
+  own = (@forks[at].rank, @forks[at].split)
   if own < other { own } else { other }
 }
 
 // An audience that's the same below the split, and one that's the same above it. If the split comes
 // no later than the audience's top fork, they have no fork for it.
-fn Diagram.sides(self, audience: Audience, choice: Int, split: Int) -> (Audience, Audience) {
+fn Diagram.sides(self, audience: Audience, rank: Int, split: Int) -> (Audience, Audience) {
   require @knows(audience)
   claim @knows(result.0) and @knows(result.1)
-  claim if starts_from(@forks, audience, choice, split) {
-    starts_from(@forks, result.0, choice + 1, 0)
-      and starts_from(@forks, result.1, choice, split + 1)
+  claim if starts_from(@forks, audience, rank, split) {
+    starts_from(@forks, result.0, rank + 1, 0) and starts_from(@forks, result.1, rank, split + 1)
   }
 
   claim every listener: [Int] {
-    @includes(audience, listener)
-      == @includes(if option_of(listener, choice) < split { result.0 } else { result.1 }, listener)
+    leads_in(@forks, audience, listener) == leads_in(
+      @forks,
+      if option_of(listener, rank) < split { result.0 } else { result.1 },
+      listener,
+    )
   }
 
   :fork(at) = audience else return (audience, audience)
   fork = @forks[at]
-  if fork.choice != choice { return (audience, audience) }
+  if fork.rank != rank { return (audience, audience) }
   below = if split <= fork.split { fork.below } else { audience }
   above = if split >= fork.split { fork.above } else { audience }
   (below, above)
@@ -351,13 +363,13 @@ fn Diagram.add(edit self, fork: Fork) -> Audience {
   require @knows(fork.below), @knows(fork.above)
   proved require is_ordered(@forks, fork)
   claim @extends(old self) and @knows(result)
-  claim starts_from(@forks, result, fork.choice, fork.split)
+  claim starts_from(@forks, result, fork.rank, fork.split)
   claim every listener: [Int] {
-    @includes(result, listener) == (old self).includes(fork.side_of(listener), listener)
+    leads_in(@forks, result, listener) == leads_in(old @forks, fork.side_of(listener), listener)
   }
 
   // A fork is left out if the listeners just above its split go where those below it do.
-  if @sides(fork.above, fork.choice, fork.split).0 == fork.below { return fork.above }
+  if @sides(fork.above, fork.rank, fork.split).0 == fork.below { return fork.above }
   if @positions.get(fork) is some(at) { return :fork(at) }
 
   at = @forks.size

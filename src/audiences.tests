@@ -2,7 +2,8 @@ import random
 import ./samples
 
 test "an audience has just those who meet its condition" (seed: u64) {
-  var rng = random.new(seed), diagram = Diagram.new()
+  var rng = random.new(seed)
+  var diagram = Diagram.new(samples.any_order(edit rng))
   condition = samples.condition(edit rng, 4)
   audience = diagram.meeting(condition)
   for listener in samples.listeners() {
@@ -11,15 +12,18 @@ test "an audience has just those who meet its condition" (seed: u64) {
 }
 
 test "audiences are equal just when they have the same listeners" (seed: u64) {
-  var rng = random.new(seed), diagram = Diagram.new()
+  var rng = random.new(seed)
+  var diagram = Diagram.new(samples.any_order(edit rng))
   var by_listeners = Map<List<Bool>, Audience>()
+  by_rank = samples.listeners()
+    .sorted_by(listener => List.filled_by(3, rank => listener[diagram.order.choice_at(rank)]))
   for _ in 0..30 {
     condition = Condition.all_of([samples.anyone(), samples.condition(edit rng, 3)])
     audience = diagram.meeting(condition)
     members = samples.listeners().map(listener => condition.holds(listener))
     expect by_listeners.get_or_insert(members, audience) == audience
     expect diagram.example(audience, samples.choices)
-      == samples.listeners().first_where(listener => condition.holds(listener))
+      == by_rank.first_where(listener => condition.holds(listener))
   }
 
   expect Set.of(by_listeners.values()).size == by_listeners.size
@@ -33,7 +37,8 @@ test "many choices don't need many forks" {
 }
 
 test "the choices that exclude a listener are enough, and each is needed" (seed: u64) {
-  var rng = random.new(seed), diagram = Diagram.new()
+  var rng = random.new(seed)
+  var diagram = Diagram.new(samples.any_order(edit rng))
   condition = Condition.all_of([samples.anyone(), samples.condition(edit rng, 3)])
   audience = diagram.meeting(condition)
   members = samples.listeners().filter(listener => condition.holds(listener))

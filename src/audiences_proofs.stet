@@ -12,9 +12,9 @@ spec fn are_ordered(forks: [Fork]) -> Bool {
   }
 }
 
-spec fn with_option(listener: [Int], choice: Position, option: Int) -> [Int] {
-  range_list(0, max(listener.size, choice + 1))
-    .map(at => if at == choice { option } else { option_of(listener, at) })
+spec fn with_option(listener: [Int], rank: Position, option: Int) -> [Int] {
+  range_list(0, max(listener.size, rank + 1))
+    .map(at => if at == rank { option } else { option_of(listener, at) })
 }
 
 spec fn member_of(forks: [Fork], audience: Audience) -> [Int] {
@@ -26,9 +26,9 @@ spec fn member_of(forks: [Fork], audience: Audience) -> [Int] {
   fork = forks.get(at) else return []
   if fork.below is :nobody {
     rest = member_of(forks[..at], fork.above)
-    with_option(rest, fork.choice, max(option_of(rest, fork.choice), fork.split))
+    with_option(rest, fork.rank, max(option_of(rest, fork.rank), fork.split))
   } else {
-    with_option(member_of(forks[..at], fork.below), fork.choice, fork.split - 1)
+    with_option(member_of(forks[..at], fork.below), fork.rank, fork.split - 1)
   }
 }
 
@@ -36,23 +36,23 @@ spec fn member_of(forks: [Fork], audience: Audience) -> [Int] {
 proof fn ignores_earlier_forks(
   forks: [Fork],
   audience: Audience,
-  choice: Int,
+  rank: Int,
   split: Int,
   a: [Int],
   b: [Int],
 ) {
-  require are_ordered(forks), starts_from(forks, audience, choice, split)
+  require are_ordered(forks), starts_from(forks, audience, rank, split)
   require every later: Position {
-    if later > choice { option_of(a, later) == option_of(b, later) }
+    if later > rank { option_of(a, later) == option_of(b, later) }
   }
 
-  require option_of(a, choice) == option_of(b, choice)
-    or (option_of(a, choice) < split and option_of(b, choice) < split)
+  require option_of(a, rank) == option_of(b, rank)
+    or (option_of(a, rank) < split and option_of(b, rank) < split)
   decreases forks.size
   claim leads_in(forks, audience, a) == leads_in(forks, audience, b)
 
   if audience is :fork(at) and at < forks.size {
-    ignores_earlier_forks(forks[..at], forks[at].side_of(a), choice, split, a, b)
+    ignores_earlier_forks(forks[..at], forks[at].side_of(a), rank, split, a, b)
   }
 }
 
@@ -68,9 +68,9 @@ proof fn member_is_in(forks: [Fork], audience: Audience) {
     found = member_of(forks, audience)
     member_is_in(forks[..at], side)
     if fork.below is :nobody {
-      ignores_earlier_forks(forks[..at], side, fork.choice, fork.split + 1, rest, found)
+      ignores_earlier_forks(forks[..at], side, fork.rank, fork.split + 1, rest, found)
     } else {
-      ignores_earlier_forks(forks[..at], side, fork.choice + 1, 0, rest, found)
+      ignores_earlier_forks(forks[..at], side, fork.rank + 1, 0, rest, found)
     }
   }
 }

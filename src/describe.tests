@@ -21,7 +21,8 @@ expect described("goal is sleep and time is evening", "goal is sleep and time is
   == "goal is sleep"
 
 test "the condition picks the same possible listeners" (seed: u64) {
-  var rng = random.new(seed), diagram = Diagram.new()
+  var rng = random.new(seed)
+  var diagram = Diagram.new(samples.any_order(edit rng))
   wanted = samples.condition(edit rng, 4)
   allowed = Condition.all_of([samples.anyone(), samples.condition(edit rng, 2)])
   audience = diagram.meeting(wanted)

@@ -2,6 +2,8 @@
 
 import random
 import ./conditions { Choice, Condition }
+import ./draw
+import ./order { Order }
 
 pub const choices: List<Choice> = [
   Choice { name: "goal", options: ["sleep", "focus", "calm", "energy"] },
@@ -27,4 +29,9 @@ pub fn condition(edit rng: random.Rng, depth: Int) -> Condition {
     2 => :all_of(List.filled_by(2 + rng.below(2), _ => condition(edit rng, depth - 1)))
     else => :any_of(List.filled_by(2 + rng.below(2), _ => condition(edit rng, depth - 1)))
   }
+}
+
+pub fn any_order(edit rng: random.Rng) -> Order {
+  count = rng.below(4)
+  Order.of(draw.some_of(edit rng, [0, 1, 2], count))
 }
