@@ -61,7 +61,7 @@ pub fn expand(script: Script) -> List<Step> {
     every listener: [Int] { not script.allows(listener) }
   }
 
-  var diagram = Diagram.new()
+  var diagram = Diagram.new(script.order)
   possible = diagram.meeting(script.possible())
   if possible is :nobody { fail NoListeners {} }
 

@@ -35,7 +35,7 @@ pub fn join(steps: [Step], script: Script, existing: Recordings) -> List<Step> {
     any listener: [Int] { script.allows(listener) and step.when.is_met(listener) }
   }
 
-  var diagram = Diagram.new()
+  var diagram = Diagram.new(script.order)
   possible = diagram.meeting(script.possible())
   context = Context { possible, choices: script.choices, catalog: Catalog.new(existing) }
   turns = turns_for(edit diagram, steps, possible)

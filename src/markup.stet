@@ -6,6 +6,7 @@ import ./audiences { Diagram }
 import ./conditions { Choice, Condition }
 import ./phrase { Piece, Run, Seconds }
 import ./source
+import ./ties
 
 pub type Content = say(List<Piece>) | cut
 
@@ -53,7 +54,15 @@ pub fn only_if(take passages: List<Passage>, condition: Condition) -> List<Passa
       == if condition.is_met(listener) { contents_for(old passages, listener) } else { [] }
   }
 
-  var diagram = Diagram.new(), kept = List<Passage>(), seen = Set<(Size, Bool)>()
+  var seen = Set<(Size, Bool)>(), tested: List<Condition> = [condition]
+  var is_first = List<Bool>()
+  for passage in passages {
+    is_new = seen.add((passage.at, passage.is_blank()))
+    if not is_new { tested.push(passage.when) }
+    is_first.push(is_new)
+  }
+
+  var diagram = Diagram.new(ties.order_for(tested)), kept = List<Passage>()
   audience = diagram.meeting(condition)
   for index, passage in take passages {
     invariant diagram.knows(audience)
@@ -70,8 +79,7 @@ pub fn only_if(take passages: List<Passage>, condition: Condition) -> List<Passa
         }
     }
 
-    is_first = seen.add((passage.at, passage.is_blank()))
-    if is_first or diagram.both(diagram.meeting(passage.when), audience) is not :nobody {
+    if is_first[index] or diagram.both(diagram.meeting(passage.when), audience) is not :nobody {
       Passage { when, content, at } = take passage
       kept.push(Passage { when: :all_of([condition, when]), content, at })
     }

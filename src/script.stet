@@ -3,14 +3,17 @@
 import scan { Scanner }
 import ./conditions { Choice, Condition, option_of }
 import ./markup { Passage, Scope }
+import ./order { Order }
 import ./phrase { Run }
 import ./source { Name }
+import ./ties
 
 pub data Script {
   choices: List<Choice>,
   impossible: List<Condition>,  // No listener meets any of these.
   passages: List<Passage>,
-  text: Text,  // The passages' offsets refer to this.
+  text: Text,    // The passages' offsets refer to this.
+  order: Order,  // This is for its diagrams, and is never shown.
 }
 
 // The listener has a real option for each choice, in a combination that isn't ruled out.
@@ -62,7 +65,8 @@ pub fn parse(file: Str) -> Script {
 
   source.expect_line_end(edit input)
   passages = markup.read(edit input, scope, :rest_of_file)
-  Script { choices: scope.choices, impossible, passages, text }
+  order = ties.order_for(passages.map(passage => passage.when) + [:any_of(impossible)])
+  Script { choices: scope.choices, impossible, passages, text, order }
 }
 
 // Reads `goal: sleep, focus`. From then on, `{goal}` says the name of the listener's option.

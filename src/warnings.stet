@@ -10,7 +10,7 @@ import ./script { Script }
 
 // The places of the passages that no possible listener comes to, one for each line.
 pub fn unheard(script: Script) -> List<scan.Position> {
-  var diagram = Diagram.new()
+  var diagram = Diagram.new(script.order)
   possible = diagram.meeting(script.possible())
 
   // A substitution's rows all have its place, and it's enough that someone comes to one of them.
