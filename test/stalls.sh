@@ -97,3 +97,12 @@ run todo topics | sed 's/.*: //' > todo
 { printf '\nHello.\n'; seq -f 'Tip %g.' 0 16; printf 'Rest.\nBye.\n'; } | diff - todo
 grep '^choice' topics > declared
 run compile topics | grep '^choice' | diff - declared
+
+# The same, after a branch for those who want none of them.
+nothing="$(seq -s ' and ' -f 'wants%g is no' 0 16)"
+sed "s/^\[if /[if $nothing] Hello. [else if /" topics > nothing_first
+expect_quick nothing_first 20 $(seq -f 'wants%g=yes' 0 16) $(seq -f 'tried%g=yes' 0 16) <<END
+play  hello-2d8bd7d9  Hello.
+play  rest-a7589399   Rest.
+play  bye-d34d6c96    Bye.
+END
