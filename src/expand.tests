@@ -133,3 +133,19 @@ test "wherever their cuts and pauses are, optional passages' steps only add up" 
     expect (List.filled_by(12, n => "c{n} is").count(test => step.contains(test))) <= 2
   }
 }
+
+test "a branch's step takes at most a few times the tests that lead to it" (seed: u64) {
+  var rng = random.new(seed)
+  answers = List.filled_by(4, _ => draw.one_of(edit rng, ["no", "yes"]))
+  declared = List.filled_by(9, n => "choice a{n}: no, yes\nchoice b{n}: no, yes\n").join("")
+  var tests = List.filled_by(9, n => "a{n} is {answers[0]} and b{n} is {answers[1]}")
+  for at, name in ["a", "b"] {
+    all = List.filled_by(9, n => "{name}{n} is {answers[2 + at]}").join(" and ")
+    if rng.below(2) == 0 { tests.insert(rng.below(tests.size + 1), all) }
+  }
+
+  words = draw.one_of(edit rng, ["", `{goal} {time}`])
+  branches = List.filled_by(tests.size, n => "if {tests[n]}] Tip {n} {words}").join("[else ")
+  text = "[{branches} [else] Rest {words} [end]"
+  for step in steps_of(text, declared) { expect step.count(" is ") <= 8 * text.count(" is ") }
+}
