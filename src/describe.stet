@@ -2,6 +2,7 @@
 
 import ./audiences { Audience, Diagram }
 import ./conditions { Choice, Condition }
+import ./markup { Passage }
 
 // The listener chose one of `options`.
 data Test { choice: Int, options: List<Int> }
@@ -10,11 +11,16 @@ data Test { choice: Int, options: List<Int> }
 // those of `wanted` whom no group has let through yet.
 type Cover { wanted: Audience, unwanted: Audience, left: Audience, groups: List<List<Test>> = [] }
 
+// A search that needs more groups than this may need exponentially many.
+const few_groups = 20
+
+// If no short condition is found, it's built on those that the writer gave to `passages`.
 pub fn condition_for(
   edit diagram: Diagram,
   audience: Audience,
   possible: Audience,
   choices: [Choice],
+  passages: [Passage] = [],
 ) -> Condition {
   claim diagram.extends(old diagram)
   claim every listener: [Int] {
@@ -25,7 +31,8 @@ pub fn condition_for(
 
   inside = diagram.both(audience, possible)
   outside = diagram.without(possible, audience)
-  found = search(edit diagram, inside, outside, choices)
+  found = search(edit diagram, inside, outside, choices, few_groups)
+    else building_on(edit diagram, passages, inside, outside, choices)
 
   // The search isn't proved, so its answer is checked.
   if diagram.both(diagram.meeting(found), possible) != inside {
@@ -35,12 +42,46 @@ pub fn condition_for(
   found
 }
 
+// Begins with the conditions of passages that all of `inside` come to, and searches for the rest.
+fn building_on(
+  edit diagram: Diagram,
+  passages: [Passage],
+  inside: Audience,
+  outside: Audience,
+  choices: [Choice],
+) -> Condition {
+  claim diagram.extends(old diagram)
+
+  var parts = Set<Condition>(), left = outside
+  for passage in passages {
+    audience = diagram.meeting(passage.when)
+    if diagram.without(inside, audience) is not :nobody { continue }
+    fewer = diagram.both(left, audience)
+    if fewer != left { add_parts(edit parts, passage.when) }
+    left = fewer
+  }
+
+  rest = search(edit diagram, inside, left, choices, none) else panic("it has no limit")
+  add_parts(edit parts, rest)
+  Condition.all(parts.keys())
+}
+
+fn add_parts(edit parts: Set<Condition>, condition: Condition) {
+  if condition is :all_of(inner) {
+    for part in inner { add_parts(edit parts, part) }
+  } else {
+    parts.add(condition)
+  }
+}
+
+// Returns none if it would take more than `max_groups`.
 fn search(
   edit diagram: Diagram,
   inside: Audience,
   outside: Audience,
   choices: [Choice],
-) -> Condition {
+  max_groups: Int?,
+) -> Condition? {
   claim diagram.extends(old diagram)
 
   // Listing who is in can take exponentially more groups than listing who is out, as it does for
@@ -53,6 +94,8 @@ fn search(
         Condition.any(group.map(test => test.opposite(choices).condition(choices)))
       }))
     }
+
+    if included.groups.size == max_groups { return none }
   }
 
   Condition.any(included.groups.map(group => {

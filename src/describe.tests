@@ -1,5 +1,6 @@
 import random
 import scan
+import ./printout
 import ./samples
 
 fn described(text: Str, impossible: Str = "goal is sleep and goal is focus") -> Text {
@@ -41,4 +42,26 @@ test "the last of 30 branches has a short condition" {
   audience = diagram.meeting(:opposite(:any_of(earlier)))
   expect condition_for(edit diagram, audience, possible, choices) is :all_of(parts)
     and parts.size == 30
+}
+
+test "a condition that's built on the writer's is printed for the same listeners" (seed: u64) {
+  var rng = random.new(seed), diagram = Diagram.new()
+  written = List.filled_by(4, _ => samples.condition(edit rng, 2))
+  passages = written.map(when => {
+    Passage { when: :all_of([when, Condition.always()]), content: :cut, at: 0 }
+  })
+
+  wanted = Condition.all_of([written[1], written[2], samples.condition(edit rng, 1)])
+  possible = diagram.meeting(samples.anyone())
+  inside = diagram.both(diagram.meeting(wanted), possible)
+  outside = diagram.without(possible, inside)
+  if inside is :nobody or outside is :nobody { return }  // The search ends at once for these.
+
+  printed =
+    building_on(edit diagram, passages, inside, outside, samples.choices).written(samples.choices)
+  for listener in samples.listeners() {
+    var answers = Map<Text, Text>()
+    for at, choice in samples.choices { answers[choice.name] = choice.options[listener[at]] }
+    expect printout.fits(printed, answers) == wanted.holds(listener)
+  }
 }

@@ -6,7 +6,7 @@
 // it also plays the drafts that lookahead.stet finds needn't wait for their own cut.
 
 import ./audiences { Audience, Diagram }
-import ./conditions { Choice, Condition }
+import ./conditions { Condition }
 import ./describe
 import ./drafting { Cue, Part, clips, cues_in, scripted_part }
 import ./groups { Groups, add, are_known, are_parts_of, is_in, is_in_none, is_only_in }
@@ -87,20 +87,20 @@ pub fn expand(script: Script) -> List<Step> {
     if passage.is_break() and audience is not :everybody {
       ready = lookahead.ready(edit diagram, drafts, speaking[at])
       if ready is not :nobody {
-        steps.append(steps_at_cut(edit diagram, drafts, at, ready, possible, script.choices))
+        steps.append(steps_at_cut(edit diagram, drafts, at, ready, possible, script))
         drafts = advance(edit diagram, drafts, ready, Passage { ..passage, content: :cut })
       }
     }
 
     if passage.content is :cut {
-      steps.append(steps_at_cut(edit diagram, drafts, at, audience, possible, script.choices))
+      steps.append(steps_at_cut(edit diagram, drafts, at, audience, possible, script))
     }
 
     drafts = advance(edit diagram, drafts, audience, passage)
   }
 
   end = script.passages.size
-  steps + steps_at_cut(edit diagram, drafts, end, :everybody, possible, script.choices)
+  steps + steps_at_cut(edit diagram, drafts, end, :everybody, possible, script)
 }
 
 // Returns the drafts as they are once `audience` has come to the passage.
@@ -194,7 +194,7 @@ fn steps_at_cut(
   cut: Size,
   audience: Audience,
   possible: Audience,
-  choices: [Choice],
+  script: Script,
 ) -> List<Step> {
   proved require are_known(diagram, drafts), diagram.knows(audience), diagram.knows(possible)
   proved require are_parts_of(diagram, drafts, possible)
@@ -212,9 +212,9 @@ fn steps_at_cut(
   opening = regroup(edit diagram, drafts, audience, :opening)
   words = regroup(edit diagram, drafts, audience, :words)
   closing = regroup(edit diagram, drafts, audience, :closing)
-  steps_for(edit diagram, opening, cut, possible, choices)
-    + steps_for(edit diagram, words, cut, possible, choices)
-    + steps_for(edit diagram, closing, cut, possible, choices)
+  steps_for(edit diagram, opening, cut, possible, script)
+    + steps_for(edit diagram, words, cut, possible, script)
+    + steps_for(edit diagram, closing, cut, possible, script)
 }
 
 spec fn part_of(draft: List<Piece>, part: Part) -> [Cue] { cues_in(draft, part) else [] }
@@ -283,7 +283,7 @@ fn steps_for(
   groups: Groups<Cue>,
   cut: Size,
   possible: Audience,
-  choices: [Choice],
+  script: Script,
 ) -> List<Step> {
   proved require are_known(diagram, groups), diagram.knows(possible)
   proved require are_parts_of(diagram, groups, possible)
@@ -314,7 +314,7 @@ fn steps_for(
     }
 
     if cues.is_empty() { continue }
-    when = describe.condition_for(edit diagram, group, possible, choices)
+    when = describe.condition_for(edit diagram, group, possible, script.choices, script.passages)
     prove every listener: [Int] {
       if (old diagram).includes(possible, listener) {
         when.is_met(listener) == is_in(old diagram, groups, cues, listener)

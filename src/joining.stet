@@ -8,7 +8,7 @@ part joining_proofs
 
 import ./audiences { Audience, Diagram }
 import ./catalog { Catalog }
-import ./conditions { Choice, Condition }
+import ./conditions { Condition }
 import ./describe
 import ./drafting { Cue }
 import ./expand { Step, are_taken, heard }
@@ -21,7 +21,7 @@ import ./sounds { Sound, sounds_of }
 import ./spans { Turn }
 
 // What's the same for every step.
-data Context { possible: Audience, choices: List<Choice>, catalog: Catalog }
+data Context { possible: Audience, script: Script, catalog: Catalog }
 
 pub fn join(steps: [Step], script: Script, existing: Recordings) -> List<Step> {
   claim every listener: [Int] {
@@ -37,7 +37,7 @@ pub fn join(steps: [Step], script: Script, existing: Recordings) -> List<Step> {
 
   var diagram = Diagram.new(script.order)
   possible = diagram.meeting(script.possible())
-  context = Context { possible, choices: script.choices, catalog: Catalog.new(existing) }
+  context = Context { possible, script, catalog: Catalog.new(existing) }
   turns = turns_for(edit diagram, steps, possible)
   going_on = spans.choose(edit diagram, turns, context.catalog)
 
@@ -279,7 +279,8 @@ fn narrowed(
   }
 
   if diagram.both(diagram.meeting(when), context.possible) == audience { return when }
-  describe.condition_for(edit diagram, audience, context.possible, context.choices)
+  script = context.script
+  describe.condition_for(edit diagram, audience, context.possible, script.choices, script.passages)
 }
 
 // The cue that plays the run and then `last` in one go.
