@@ -10,9 +10,9 @@ import ./conditions { Condition }
 import ./describe
 import ./drafting { Cue, Part, clips, cues_in, scripted_part }
 import ./groups { Groups, add, are_known, are_parts_of, is_in, is_in_none, is_only_in }
-import ./lookahead
+import ./lookahead { still_to_play }
 import ./markup { Passage }
-import ./meaning { Clip, after_reading, clips_of, scripted, since_last_cut, until_last_cut }
+import ./meaning { Clip, after_reading, clips_of, scripted }
 import ./phrase { Piece }
 import ./script { Script }
 
@@ -68,39 +68,127 @@ pub fn expand(script: Script) -> List<Step> {
   speaking = lookahead.with_words_to_come(edit diagram, script.passages)
   var steps = List<Step>(), drafts = Groups<Piece>()
   drafts[[]] = possible
+  prove every listener: [Int] {
+    if script.allows(listener) {
+      is_only_in(diagram, drafts, [], listener)
+        and still_to_play([], script.passages, listener) == scripted(script.passages, listener)
+    }
+  } by {
+    lookahead.completes_the_script(script.passages, 0, listener)
+  }
+
+  spec start = diagram
   for at, passage in script.passages {
-    invariant diagram.knows(possible) and are_known(diagram, drafts)
+    invariant diagram.extends(start) and diagram.knows(possible) and are_known(diagram, drafts)
     invariant are_parts_of(diagram, drafts, possible) and are_taken(steps, diagram, possible)
     invariant every listener: [Int] {
       diagram.includes(possible, listener) == script.allows(listener)
     }
 
     invariant every listener: [Int] {
-      if script.allows(listener) {
-        diagram.includes(possible, listener)
-          and is_only_in(diagram, drafts, since_last_cut(script.passages[..at], listener), listener)
-          and heard(steps, listener) == until_last_cut(script.passages[..at], listener)
-      }
+      if script.allows(listener) { is_on_track(diagram, drafts, steps, script, at, listener) }
     }
 
     audience = diagram.meeting(passage.when)
     if passage.is_break() and audience is not :everybody {
-      ready = lookahead.ready(edit diagram, drafts, speaking[at])
-      if ready is not :nobody {
-        steps.append(steps_at_cut(edit diagram, drafts, at, ready, possible, script))
-        drafts = advance(edit diagram, drafts, ready, Passage { ..passage, content: :cut })
-      }
+      play_early(edit diagram, edit drafts, edit steps, at, speaking[at], possible, script)
     }
 
-    if passage.content is :cut {
-      steps.append(steps_at_cut(edit diagram, drafts, at, audience, possible, script))
-    }
-
-    drafts = advance(edit diagram, drafts, audience, passage)
+    read_passage(edit diagram, edit drafts, edit steps, at, audience, possible, script)
   }
 
   end = script.passages.size
   steps + steps_at_cut(edit diagram, drafts, end, :everybody, possible, script)
+}
+
+// The steps so far, the listener's draft and the passages from `at` on make up their whole script.
+spec fn is_on_track(
+  diagram: Diagram,
+  drafts: Groups<Piece>,
+  steps: [Step],
+  script: Script,
+  at: Int,
+  listener: [Int],
+) -> Bool {
+  0 <= at <= script.passages.size and any draft: List<Piece> {
+    is_only_in(diagram, drafts, draft, listener)
+      and heard(steps, listener) + still_to_play(draft, script.passages[at..], listener)
+        == scripted(script.passages, listener)
+  }
+}
+
+// Plays the drafts that needn't wait, as if there were a cut for them before the passage at `at`.
+fn play_early(
+  edit diagram: Diagram,
+  edit drafts: Groups<Piece>,
+  edit steps: List<Step>,
+  at: Size,
+  speaking: Audience,
+  possible: Audience,
+  script: Script,
+) {
+  proved require at < script.passages.size, diagram.knows(possible), are_known(diagram, drafts)
+  proved require are_parts_of(diagram, drafts, possible), are_taken(steps, diagram, possible)
+  proved require lookahead.has_speakers(diagram, speaking, script.passages[at..])
+  claim diagram.extends(old diagram) and are_known(diagram, drafts)
+  claim are_parts_of(diagram, drafts, possible) and are_taken(steps, diagram, possible)
+  claim every listener: [Int] {
+    if (old diagram).includes(possible, listener)
+        and is_on_track(old diagram, old drafts, old steps, script, at, listener) {
+      is_on_track(diagram, drafts, steps, script, at, listener)
+    }
+  }
+
+  ready = lookahead.ready(edit diagram, drafts, speaking)
+  if ready is :nobody { return }
+
+  prove every listener: [Int] {
+    every own: List<Piece> {
+      if is_only_in(old diagram, drafts, own, listener) and diagram.includes(ready, listener) {
+        still_to_play(own, script.passages[at..], listener)
+          == clips_of(own) + still_to_play([], script.passages[at..], listener)
+      }
+    }
+  } by {
+    lookahead.need_not_wait(own, script.passages[at..], listener)
+  }
+
+  steps.append(steps_at_cut(edit diagram, drafts, at, ready, possible, script))
+  drafts = advance(edit diagram, drafts, ready, Passage { ..script.passages[at], content: :cut })
+}
+
+// Brings `audience` to the passage at `at`, and plays their drafts if it's a cut.
+fn read_passage(
+  edit diagram: Diagram,
+  edit drafts: Groups<Piece>,
+  edit steps: List<Step>,
+  at: Size,
+  audience: Audience,
+  possible: Audience,
+  script: Script,
+) {
+  proved require at < script.passages.size, diagram.knows(possible), are_known(diagram, drafts)
+  proved require are_parts_of(diagram, drafts, possible), are_taken(steps, diagram, possible)
+  proved require diagram.knows(audience),
+    every listener: [Int] {
+      diagram.includes(audience, listener) == script.passages[at].when.is_met(listener)
+    }
+
+  claim diagram.extends(old diagram) and are_known(diagram, drafts)
+  claim are_parts_of(diagram, drafts, possible) and are_taken(steps, diagram, possible)
+  claim every listener: [Int] {
+    if (old diagram).includes(possible, listener)
+        and is_on_track(old diagram, old drafts, old steps, script, at, listener) {
+      is_on_track(diagram, drafts, steps, script, at + 1, listener)
+    }
+  }
+
+  passage = script.passages[at]
+  if passage.content is :cut {
+    steps.append(steps_at_cut(edit diagram, drafts, at, audience, possible, script))
+  }
+
+  drafts = advance(edit diagram, drafts, audience, passage)
 }
 
 // Returns the drafts as they are once `audience` has come to the passage.

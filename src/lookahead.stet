@@ -4,10 +4,14 @@
 // listeners apart depends on every choice. But it needn't wait if it has no words, or if no more
 // words will join it, since what's left before the cut is then played the same by itself.
 
+part lookahead_proofs
+
 import ./audiences { Audience, Diagram }
-import ./groups { Groups }
+import ./groups { Groups, are_known, is_only_in }
 import ./markup { Passage }
-import ./phrase { Piece, has_text }
+import ./meaning { Clip, after_reading, clips_of, followed_by }
+import ./phrase { Piece, has_no_text, has_text }
+import ./sounds { Sound, sounds_of }
 
 // Exactly who has words to come can depend on every later choice. If one passage adds more forks
 // than this, everybody is taken to have some, which only makes drafts wait.
@@ -15,8 +19,15 @@ const max_new_forks = 200
 
 // For each passage, an audience with all who come to words, there or later, before their next cut.
 pub fn with_words_to_come(edit diagram: Diagram, passages: [Passage]) -> List<Audience> {
+  claim diagram.extends(old diagram) and result.size == passages.size
+  claim every at, audience in result { has_speakers(diagram, audience, passages[at..]) }
+
   var found = List.filled(passages.size, Audience.everybody), later = Audience.nobody
   for at, passage in reverse passages {
+    invariant diagram.extends(old diagram) and has_speakers(diagram, later, passages[at..])
+    invariant found.size == passages.size
+    invariant every i, audience in found { has_speakers(diagram, audience, passages[i..]) }
+
     if passage.content is not :say(pieces) or has_text(pieces) {
       audience = diagram.meeting(passage.when)
       forks_before = diagram.fork_count()
@@ -38,8 +49,27 @@ pub fn with_words_to_come(edit diagram: Diagram, passages: [Passage]) -> List<Au
 // The listeners of the drafts that needn't wait. A draft is taken whole or not at all, since
 // splitting it would make its steps' conditions longer.
 pub fn ready(edit diagram: Diagram, drafts: Groups<Piece>, speaking: Audience) -> Audience {
+  proved require are_known(diagram, drafts), diagram.knows(speaking)
+  claim diagram.extends(old diagram) and diagram.knows(result)
+  claim every listener: [Int] {
+    every own: List<Piece> {
+      if is_only_in(old diagram, drafts, own, listener) and diagram.includes(result, listener) {
+        has_no_text(own) or not (old diagram).includes(speaking, listener)
+      }
+    }
+  }
+
   var found = Audience.nobody
   for draft, group in drafts {
+    invariant diagram.extends(old diagram) and diagram.knows(found)
+    invariant every listener: [Int] {
+      every own: List<Piece> {
+        if is_only_in(old diagram, drafts, own, listener) and diagram.includes(found, listener) {
+          has_no_text(own) or not (old diagram).includes(speaking, listener)
+        }
+      }
+    }
+
     if draft.is_empty() { continue }
     if not has_text(draft) or diagram.both(group, speaking) is :nobody {
       found = diagram.either(found, group)

@@ -28,18 +28,20 @@ pub fn Order.rank_of(self, choice: Int) -> Int { @ranks.get(choice) else choice 
 pub fn Order.choice_at(self, rank: Int) -> Int { @choices.get(rank) else rank }
 
 // The listener's options, by the ranks of their choices.
-pub spec fn Order.ranked(self, listener: [Int]) -> [Int] {
-  opaque
-
-  claim every rank: Int {
-    option_of(result, rank) == option_of(listener, @choice_at(rank))
-  }
-
-  range_list(0, max(listener.size, @choices.size))
-    .map(rank => option_of(listener, @choice_at(rank)))
-}
+pub spec fn Order.ranked(self, listener: [Int]) -> [Int] { rearranged(listener, @choices) }
 
 // The listener who has these options by rank.
-pub spec fn Order.unranked(self, options: [Int]) -> [Int] {
-  range_list(0, max(options.size, @ranks.size)).map(choice => option_of(options, @rank_of(choice)))
+pub spec fn Order.unranked(self, options: [Int]) -> [Int] { rearranged(options, @ranks) }
+
+spec fn rearranged(options: [Int], sources: [Size]) -> [Int] {
+  opaque
+
+  claim result.size == max(options.size, sources.size)
+  claim every at, option in result { option == option_of(options, sources.get(at) else at) }
+  claim every at: Int {
+    option_of(result, at) == option_of(options, sources.get(at) else at)
+  }
+
+  range_list(0, max(options.size, sources.size))
+    .map(at => option_of(options, sources.get(at) else at))
 }

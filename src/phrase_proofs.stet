@@ -2,12 +2,12 @@
 
 part of phrase
 
-spec fn has_no_text(pieces: [Piece]) -> Bool {
+pub spec fn has_no_text(pieces: [Piece]) -> Bool {
   every piece in pieces { piece is not :text(_) }
 }
 
 // There's a gap only between two words, so none is lost by splitting where one side has no words.
-proof fn heard_apart(pieces: [Piece], at: Int) {
+pub proof fn heard_apart(pieces: [Piece], at: Int) {
   require 0 <= at <= pieces.size, has_no_text(pieces[..at]) or has_no_text(pieces[at..])
   claim sounds_of(pieces) == sounds_of(pieces[..at]) + sounds_of(pieces[at..])
 
