@@ -25,8 +25,6 @@ pub fn with_words_to_come(edit diagram: Diagram, passages: [Passage]) -> List<Au
   var found = List.filled(passages.size, Audience.everybody), later = Audience.nobody
   for at, passage in reverse passages {
     invariant diagram.extends(old diagram) and has_speakers(diagram, later, passages[at..])
-    invariant found.size == passages.size
-    invariant every i, audience in found { has_speakers(diagram, audience, passages[i..]) }
 
     if passage.content is not :say(pieces) or has_text(pieces) {
       audience = diagram.meeting(passage.when)

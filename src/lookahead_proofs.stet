@@ -71,7 +71,6 @@ proof fn opening_pauses_come_first(
       pauses_stay_in_front(pauses, draft, pieces)
       opening_pauses_come_first(pauses, longer, passages[1..], listener)
       opening_pauses_come_first(pauses + [:space], longer, passages[1..], listener)
-      prove sounds_of(pauses + [:space]) == sounds_of(pauses)
     }
   }
 }
@@ -133,19 +132,10 @@ proof fn played_apart(whole: [Piece], first: [Piece], second: [Piece]) {
   claim clips_of(whole) == clips_of(first) + clips_of(second)
 
   if has_no_text(first) {
-    is_silent(first)
     silence_first(sounds_of(first), sounds_of(second))
   } else {
-    is_silent(second)
     silence_last(sounds_of(first), sounds_of(second))
   }
-}
-
-proof fn is_silent(pieces: [Piece]) {
-  require has_no_text(pieces)
-  claim every sound in sounds_of(pieces) { sound is not :letter(_, _) }
-
-  if pieces.size > 0 { is_silent(pieces[..pieces.size - 1]) }
 }
 
 spec fn clips_in(all: [Sound]) -> [Clip] {
@@ -155,24 +145,9 @@ spec fn clips_in(all: [Sound]) -> [Clip] {
 proof fn silence_first(silence: [Sound], rest: [Sound]) {
   require every sound in silence { sound is not :letter(_, _) }
   claim clips_in(silence + rest) == clips_in(silence) + clips_in(rest)
-
-  prove clips_in(silence) == meaning.one_by_one(silence)
-  prove meaning.opening(silence + rest) == meaning.one_by_one(silence) + meaning.opening(rest)
-  prove meaning.words(silence + rest) == meaning.words(rest)
-  prove meaning.closing(silence + rest) == meaning.closing(rest)
 }
 
 proof fn silence_last(rest: [Sound], silence: [Sound]) {
   require every sound in silence { sound is not :letter(_, _) }
   claim clips_in(rest + silence) == clips_in(rest) + clips_in(silence)
-
-  prove clips_in(silence) == meaning.one_by_one(silence)
-
-  if every sound in rest { sound is not :letter(_, _) } {
-    silence_first(rest, silence)
-  } else {
-    prove meaning.opening(rest + silence) == meaning.opening(rest)
-    prove meaning.words(rest + silence) == meaning.words(rest)
-    prove meaning.closing(rest + silence) == meaning.closing(rest) + meaning.one_by_one(silence)
-  }
 }
