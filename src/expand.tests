@@ -90,6 +90,29 @@ test "each listener hears what the model says, joined at the same places" (seed:
   }
 }
 
+// spans.stet relies on this, to pass over a phrase's other variations.
+test "a batch's phrases come together, and nobody hears two of them" (seed: u64) {
+  var rng = random.new(seed)
+  marks = ["a", "b", "|", "[pause 1s]"]
+  text = List
+    .filled_by(12, _ => {
+      inner = List.filled_by(1 + rng.below(3), _ => draw.one_of(edit rng, marks)).join(" ")
+      test = draw.one_of(edit rng, ["goal is sleep", "time is morning", "goal is not sleep", ""])
+      if test.is_empty() { inner } else { "[if {test}] {inner} [end]" }
+    })
+    .join(" ")
+
+  steps = expand(script.parse("{header}\nscript\n{text}"))
+  for batch, members in steps.group_by(step => step.cut) {
+    first = steps.find_where(step => step.cut == batch and step.cue is :say(_)) else continue
+    phrases = members.filter(step => step.cue is :say(_))
+    expect steps[first..].starts_with(phrases)
+    for listener in [[0, 0], [0, 1], [1, 0], [1, 1]] {
+      expect phrases.count(step => step.when.holds(listener)) <= 1
+    }
+  }
+}
+
 // An optional passage, whose words never run on into a neighbor's if that has its cuts alike.
 fn optional_passage(edit rng: Rng, words: Str, is_cut_first: Bool) -> Text {
   var parts: List<Text> = match rng.below(6) {

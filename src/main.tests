@@ -310,6 +310,19 @@ test "--span keeps a pause that only this listener has" with scenarios {
   })
 }
 
+test "--span sees the pause after a phrase that's played before someone else's cut" with scenarios {
+  with_tool(() => {
+    text = """
+      choice a: x, y, z
+      script
+      In, [if a is y] [pause 1s] [else if a is x] | [else] hold, [end] | out.
+      """
+    have = ["slow.wav: In, [pause 1s] out."]
+    expect run_spanning("play welcome a=y", text, have)
+      == printing("play  slow.wav  In, [pause 1s] out.")
+  })
+}
+
 test "--span plays the fewest new recordings, and not the longest one" with scenarios {
   with_tool(() => {
     text = "script\nWelcome. | Sit down. | Breathe. | Rest."
