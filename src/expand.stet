@@ -16,10 +16,10 @@ import ./meaning { Clip, after_reading, clips_of, scripted }
 import ./phrase { Piece }
 import ./script { Script }
 
-// A listener hears the cues whose conditions hold for them, in order. `cut` is the position among
-// the passages at which the cue was found to be complete. Nobody hears two phrases that have the
-// same one.
-pub data Step { when: Condition, cue: Cue, cut: Size }
+// A listener hears the cues whose conditions hold for them, in order. The steps that play one set
+// of drafts are a batch, which is known by the position of its first step. A batch's phrases come
+// together, and nobody hears two of them.
+pub data Step { when: Condition, cue: Cue, batch: Size }
 
 pub data NoListeners {}
 
@@ -97,8 +97,7 @@ pub fn expand(script: Script) -> List<Step> {
     read_passage(edit diagram, edit drafts, edit steps, at, audience, possible, script)
   }
 
-  end = script.passages.size
-  steps + steps_at_cut(edit diagram, drafts, end, :everybody, possible, script)
+  steps + steps_at_cut(edit diagram, drafts, steps.size, :everybody, possible, script)
 }
 
 // The steps so far, the listener's draft and the passages from `at` on make up their whole script.
@@ -153,7 +152,7 @@ fn play_early(
     lookahead.need_not_wait(own, script.passages[at..], listener)
   }
 
-  steps.append(steps_at_cut(edit diagram, drafts, at, ready, possible, script))
+  steps.append(steps_at_cut(edit diagram, drafts, steps.size, ready, possible, script))
   drafts = advance(edit diagram, drafts, ready, Passage { ..script.passages[at], content: :cut })
 }
 
@@ -185,7 +184,7 @@ fn read_passage(
 
   passage = script.passages[at]
   if passage.content is :cut {
-    steps.append(steps_at_cut(edit diagram, drafts, at, audience, possible, script))
+    steps.append(steps_at_cut(edit diagram, drafts, steps.size, audience, possible, script))
   }
 
   drafts = advance(edit diagram, drafts, audience, passage)
@@ -279,7 +278,7 @@ fn draft_after(draft: [Piece], passage: Passage) -> List<Piece> {
 fn steps_at_cut(
   edit diagram: Diagram,
   drafts: Groups<Piece>,
-  cut: Size,
+  batch: Size,
   audience: Audience,
   possible: Audience,
   script: Script,
@@ -300,9 +299,9 @@ fn steps_at_cut(
   opening = regroup(edit diagram, drafts, audience, :opening)
   words = regroup(edit diagram, drafts, audience, :words)
   closing = regroup(edit diagram, drafts, audience, :closing)
-  steps_for(edit diagram, opening, cut, possible, script)
-    + steps_for(edit diagram, words, cut, possible, script)
-    + steps_for(edit diagram, closing, cut, possible, script)
+  steps_for(edit diagram, opening, batch, possible, script)
+    + steps_for(edit diagram, words, batch, possible, script)
+    + steps_for(edit diagram, closing, batch, possible, script)
 }
 
 spec fn part_of(draft: List<Piece>, part: Part) -> [Cue] { cues_in(draft, part) else [] }
@@ -369,7 +368,7 @@ fn regroup(
 fn steps_for(
   edit diagram: Diagram,
   groups: Groups<Cue>,
-  cut: Size,
+  batch: Size,
   possible: Audience,
   script: Script,
 ) -> List<Step> {
@@ -411,17 +410,17 @@ fn steps_for(
 
     spec member = (old diagram).member(group)
     prove (old diagram).includes(possible, member) and when.is_met(member)
-    steps.append(steps_when(when, cues, cut))
+    steps.append(steps_when(when, cues, batch))
   }
 
   steps
 }
 
-fn steps_when(when: Condition, cues: [Cue], cut: Size) -> List<Step> {
+fn steps_when(when: Condition, cues: [Cue], batch: Size) -> List<Step> {
   claim every step in result { step.when == when }
   claim every listener: [Int] {
     heard(result, listener) == if when.is_met(listener) { clips(cues) } else { [] }
   }
 
-  cues.map(cue => Step { when, cue, cut })
+  cues.map(cue => Step { when, cue, batch })
 }

@@ -103,8 +103,8 @@ test "a batch's phrases come together, and nobody hears two of them" (seed: u64)
     .join(" ")
 
   steps = expand(script.parse("{header}\nscript\n{text}"))
-  for batch, members in steps.group_by(step => step.cut) {
-    first = steps.find_where(step => step.cut == batch and step.cue is :say(_)) else continue
+  for batch, members in steps.group_by(step => step.batch) {
+    first = steps.find_where(step => step.batch == batch and step.cue is :say(_)) else continue
     phrases = members.filter(step => step.cue is :say(_))
     expect steps[first..].starts_with(phrases)
     for listener in [[0, 0], [0, 1], [1, 0], [1, 1]] {

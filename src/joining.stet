@@ -102,7 +102,7 @@ fn turns_for(edit diagram: Diagram, steps: [Step], possible: Audience) -> List<T
   var turns = List<Turn>()
   for step in steps {
     audience = diagram.both(diagram.meeting(step.when), possible)
-    turns.push(Turn { audience, cue: step.cue, cut: step.cut })
+    turns.push(Turn { audience, cue: step.cue, batch: step.batch })
   }
 
   turns
@@ -248,7 +248,9 @@ fn extend_run(
   spec member = diagram.member(ending)
   when = narrowed(edit diagram, step.when, ending, context)
   prove (old diagram).includes(context.possible, member) and when.is_met(member)
-  steps: List<Step> = [Step { when, cue: whole_cue(run, step.cue, context.catalog), cut: step.cut }]
+  steps: List<Step> = [
+    Step { when, cue: whole_cue(run, step.cue, context.catalog), batch: step.batch },
+  ]
   spec clip = steps[0].cue.clip()
   prove is_move(sounds_of(run), step.cue.clip(), [clip], sounds_of([]), context.catalog.existing)
   prove every listener: [Int] {

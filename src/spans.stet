@@ -12,7 +12,7 @@ import ./groups { take_out }
 import ./phrase { Piece }
 
 // A step, with the possible listeners who take it.
-pub data Turn { audience: Audience, cue: Cue, cut: Size }
+pub data Turn { audience: Audience, cue: Cue, batch: Size }
 
 // Fewer plays of new recordings is better, and then fewer plays of any.
 data Cost { new_plays: Int = 0, plays: Int = 0 }
@@ -71,8 +71,8 @@ fn best_ways(
   runs[(said.pieces, Cost { plays: 1 })] = first.audience
 
   // The phrase's other variations come next. They're for other listeners, and can be thousands.
-  after =
-    start + turns[start..].partition_point(turn => turn.cut == first.cut and turn.cue is :say(_))
+  after = start
+    + turns[start..].partition_point(turn => turn.batch == first.batch and turn.cue is :say(_))
   for end in after..turns.size {
     if runs.is_empty() { break }
     for (draft, so_far), group in take_out(edit diagram, edit runs, turns[end].audience) {

@@ -9,7 +9,7 @@ import ./typist
 fn run_sizes(text: Str, recordings: [Str]) -> List<Int> {
   var diagram = Diagram.new()
   steps = expand.expand(script.parse("script\n{text}"))
-  turns = steps.map(step => Turn { audience: :everybody, cue: step.cue, cut: step.cut })
+  turns = steps.map(step => Turn { audience: :everybody, cue: step.cue, batch: step.batch })
   catalog = Catalog.new(recorded.parse(recordings.map(words => "{words}: {words}").join("\n")))
   var sizes = List<Int>(), size = 0
   for going_on in choose(edit diagram, turns, catalog) {
@@ -44,7 +44,7 @@ test "each listener gets the runs that the model finds by trying every way" (see
   catalog = Catalog.new(recorded.parse(typist.recorded_file(sample, studio)))
   var diagram = Diagram.new()
   turns = expand.expand(script.parse(sample.source()))
-    .map(step => Turn { audience: diagram.meeting(step.when), cue: step.cue, cut: step.cut })
+    .map(step => Turn { audience: diagram.meeting(step.when), cue: step.cue, batch: step.batch })
   going_on = choose(edit diagram, turns, catalog)
   for listener in sample.listeners() {
     var heard = List<List<Sound>>(), run = List<Sound>()
