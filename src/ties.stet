@@ -24,7 +24,8 @@ pub fn order_for(conditions: [Condition]) -> Order {
   long = conditions.filter(condition => as_tie(condition, edit ties) is none)
   if ties.is_empty() or fits(long, Order.declared(), few_forks) { return Order.declared() }
 
-  moved = side_by_side(ties.keys())
+  // Sorting the ties keeps them as they were declared, where nothing else decides.
+  moved = side_by_side(ties.keys().sorted())
   if moved.is_sorted() { return Order.declared() }
 
   var limit = few_forks

@@ -14,6 +14,9 @@ test "the declared order is kept where it's quick" {
   expect order_for([no_pair(far_apart[..5])]) == Order.declared()
   expect order_for(far_apart.map(pair => no_pair([pair]))) == Order.declared()
 
+  backward = no_pair(List.filled_by(60, n => (2 * n, 2 * n + 1)).reversed())
+  expect order_for([backward]) == Order.declared()
+
   // These pairs overlap a little, which takes more than a few forks, but not far more than it
   // might.
   overlapping = [no_pair(List.filled_by(200, n => (2 * n, 2 * n + 3)))]
