@@ -58,24 +58,27 @@ test "a letter is recorded once, even if a mark comes between it and its accent"
   expect compile(parsed, recorded.parse(recorded.written(todo))).recordings.to_record().is_empty()
 }
 
+// Each run takes seconds, so there are just enough of these to have each form of chain.
+type ChainSeed = Int where 0 <= it < 12
+
 // It fails by running out of time, since the work can double with each branch.
 test "a chain compiles however its choices are declared, and picks the first branch" (
-  seed: u64,
+  seed: ChainSeed,
   span: Bool,
 ) {
-  var rng = random.new(seed)
+  set_time_limit(120s)
+  var rng = random.new(u64(seed))
   count = 24
   names = List.filled_by(count, n => ["a{n}", "b{n}", "c{n}"]).flat_map(three => copy three)
   shuffled = draw.some_of(edit rng, names + ["time"], names.size + 1)
-  test = draw.one_of(edit rng, [
+  test = [
     "a@ is yes and b@ is yes",
     "b@ is not no and (a@ is yes or c@ is yes)",
     "time is yes and a@ is yes and b@ is yes",
-  ])
+  ][seed % 3]
 
-  (link, last_end) =
-    draw.one_of(edit rng, [("[else ", "[end]"), ("[else][", "[end]".repeat(count))])
-  words = draw.one_of(edit rng, ["Tip @.", `Tip @, {time}.`])
+  (link, last_end) = [("[else ", "[end]"), ("[else][", "[end]".repeat(count))][seed % 2]
+  words = if seed < 6 { "Tip @." } else { `Tip @, {time}.` }
   branches = List.filled_by(count, n => "if {test}] {words} ".replace("@", "{n}")).join(link)
 
   // What comes first may mention the choices in an order that's no better than the declared one.
