@@ -21,6 +21,13 @@ fn with_tool(scene: fn()) {
   scenarios.run(main, autostart: false, files: files, scene)
 }
 
+// Runs a command with the script in the file "welcome", and these lines as its --recorded file.
+fn run_with_takes(command: Str, text: Str, takes: [Str]) -> CommandResult {
+  write_file("welcome", text)
+  write_file("have", takes.join("\n"))
+  run_command("{command} --recorded have")
+}
+
 fn printing(lines: Str) -> CommandResult { CommandResult { stdout: "{lines}\n" } }
 
 fn failing(exit_code: u8, message: Str) -> CommandResult {
@@ -67,14 +74,16 @@ test "a wrapped line that begins with # is refused, and not skipped" with scenar
     advice = `a comment needs a space after its #. To say this mark, write \#`
     write_file("welcome", "script\nRest is your\n#1 priority tonight, so\nlie down.\n")
     expect run_command("todo welcome") == failing(1, "welcome:3:1: {advice}")
-    expect run_with_takes("todo welcome", "script\nRest.", "a.wav: Rest is your\n  #1 priority.")
-      == failing(1, "have:2:3: {advice}")
+    expect run_with_takes("todo welcome", "script\nRest.", [
+      "a.wav: Rest is your",
+      "  #1 priority.",
+    ]) == failing(1, "have:2:3: {advice}")
   })
 }
 
 test "a --recorded line that's wrapped onto an indented one is refused" with scenarios {
   with_tool(() => {
-    have = "a.wav: Remember this.\n  Step one: Breathe.\n"
+    have = ["a.wav: Remember this.", "  Step one: Breathe.", ""]
     expect run_with_takes("todo welcome", "script\nRemember this. | Breathe.\n", have)
       == failing(1, "have:2:3: this line is indented. Keep each recording on one line")
   })
@@ -84,8 +93,15 @@ test "a comment may be indented, and have several marks or no words" with scenar
   with_tool(() => {
     text =
       "#\n## Opening\nscript\nRest is your\n  # Stress the next word.\n\\#1 priority. | Breathe.\n"
-    have = "####\n  # From the studio: day one.\nrest.wav: Rest is your \\#1 priority.\n  \n"
-      + "# old.wav: Breathe.\nslow.wav: Breathe.\n"
+    have = [
+      "####",
+      "  # From the studio: day one.",
+      "rest.wav: Rest is your \\#1 priority.",
+      "  ",
+      "# old.wav: Breathe.",
+      "slow.wav: Breathe.",
+      "",
+    ]
     expect run_with_takes("play welcome", text, have) == printing("""
       play  rest.wav  Rest is your \\#1 priority.
       play  slow.wav  Breathe.
@@ -238,11 +254,6 @@ test "warnings go to standard error, and don't stop the command" with scenarios 
   })
 }
 
-// Runs a command with --span, where the script is in the file "welcome".
-fn run_spanning(command: Str, text: Str, recordings: [Str]) -> CommandResult {
-  run_with_takes("{command} --span", text, recordings.join("\n"))
-}
-
 test "--span plays the pauses around a run, and not those inside it" with scenarios {
   with_tool(() => {
     text = """
@@ -251,7 +262,7 @@ test "--span plays the pauses around a run, and not those inside it" with scenar
       [pause 1s] Find a seat, | [pause 2s] <soft>and close | your eyes.</soft> [pause 3s] | Rest.
       """
     have = ["seat.wav: Find a seat, [pause 2s] <soft>and close your eyes.</soft>"]
-    expect run_spanning("play welcome", text, have) == printing("""
+    expect run_with_takes("play welcome --span", text, have) == printing("""
       pause  1s
       play   seat.wav       Find a seat, [pause 2s] <soft>and close your eyes.</soft>
       pause  3s
@@ -268,7 +279,7 @@ test "--span still asks for a phrase that only some listeners have covered" with
       [if goal is sleep] Lie down, [else] Find a seat, [end] | and close your eyes.
       """
     have = ["seat.wav: Find a seat, and close your eyes."]
-    expect run_spanning("todo welcome", text, have) == printing("""
+    expect run_with_takes("todo welcome --span", text, have) == printing("""
 
       lie-down-458e270d: Lie down,
       and-close-your-abda464a: and close your eyes.
@@ -286,7 +297,7 @@ test "--span uses no recording with the wrong pauses or tones, or with part of a
       "tone.wav: Breathe in, [pause 1s] [pause 1s] and out. <soft>Rest now.</soft>",
       "part.wav: Breathe in, [pause 1s] [pause 1s] and out.",
     ]
-    expect run_spanning("todo welcome", text, have) == printing("""
+    expect run_with_takes("todo welcome --span", text, have) == printing("""
 
       breathe-in-d168e777: Breathe in,
       and-out-rest-3b1c13ee: and out. Rest now.
@@ -302,7 +313,7 @@ test "--span keeps a pause that only this listener has" with scenarios {
       Welcome. | [if experience is new] [pause 2s] | [end] Sit down, | and rest.
       """
     have = ["all.wav: Welcome. Sit down, and rest.", "sit.wav: Sit down, and rest."]
-    expect run_spanning("play welcome experience=new", text, have) == printing("""
+    expect run_with_takes("play welcome experience=new --span", text, have) == printing("""
       play   welcome-3fc2118d  Welcome.
       pause  2s
       play   sit.wav           Sit down, and rest.
@@ -318,7 +329,7 @@ test "--span sees the pause after a phrase that's played before someone else's c
       In, [if a is y] [pause 1s] [else if a is x] | [else] hold, [end] | out.
       """
     have = ["slow.wav: In, [pause 1s] out."]
-    expect run_spanning("play welcome a=y", text, have)
+    expect run_with_takes("play welcome a=y --span", text, have)
       == printing("play  slow.wav  In, [pause 1s] out.")
   })
 }
@@ -332,7 +343,7 @@ test "--span plays the fewest new recordings, and not the longest one" with scen
       "sit.wav: Sit down.",
       "end.wav: Breathe. Rest.",
     ]
-    expect run_spanning("play welcome", text, have) == printing("""
+    expect run_with_takes("play welcome --span", text, have) == printing("""
       play  welcome.wav  Welcome.
       play  sit.wav      Sit down.
       play  end.wav      Breathe. Rest.
@@ -350,7 +361,7 @@ test "--span plays the fewest recordings, and lists no phrase that they cover" w
       "welcome.wav: Welcome.",
       "end.wav: Sit down. Breathe. Rest.",
     ]
-    expect run_spanning("compile welcome", text, have) == printing("""
+    expect run_with_takes("compile welcome --span", text, have) == printing("""
       RECORDING LIST: 0 to record, 2 to reuse
       reuse  welcome.wav  Welcome.
       reuse  end.wav      Sit down. Breathe. Rest.
@@ -366,7 +377,7 @@ test "--span settles a tie by the first recording that differs" with scenarios {
   with_tool(() => {
     text = "script\nWelcome. | [pause 1s] Sit down. | [pause 2s] Breathe."
     have = ["end.wav: Sit down. [pause 2s] Breathe.", "start.wav: Welcome. [pause 1s] Sit down."]
-    expect run_spanning("play welcome", text, have) == printing("""
+    expect run_with_takes("play welcome --span", text, have) == printing("""
       play   start.wav         Welcome. [pause 1s] Sit down.
       pause  2s
       play   breathe-e3763479  Breathe.
@@ -381,7 +392,7 @@ test "--span keeps the JSON's form, and no new recording spans" with scenarios {
       In, | and out. | In, and out. | Well [pause 1s] | | [pause 0.5s] done. | [pause 2s]
       """
     have = ["done.wav: Well [pause 1s] [pause 0.5s] done."]
-    expect run_spanning("compile welcome --json", text, have) == printing(
+    expect run_with_takes("compile welcome --json --span", text, have) == printing(
       [
         `{"choices":{},"never":[],`,
         `"recordings":[{"name":"in-859390d8","words":"In,","reused":false},`,
@@ -401,22 +412,18 @@ test "with --span, two new cuts in 60 recorded variations need nothing" with sce
   with_tool(() => {
     header =
       "choice a: a1, a2, a3\nchoice b: b1, b2, b3, b4\nchoice c: c1, c2, c3, c4, c5\nscript\n"
-    have = run_spanning("todo welcome", header + `{a} {b} {c}`, []).stdout
-    list = run_spanning("compile welcome", header + `{a} | {b} | {c}`, [have]).stdout
+    have = run_with_takes("todo welcome --span", header + `{a} {b} {c}`, []).stdout
+    list = run_with_takes("compile welcome --span", header + `{a} | {b} | {c}`, [have]).stdout
     expect list.starts_with("RECORDING LIST: 0 to record, 60 to reuse\n")
-    expect output_of("compile welcome").starts_with("RECORDING LIST: 12 to record, 0 to reuse\n")
+
+    plain = run_with_takes("compile welcome", header + `{a} | {b} | {c}`, [have])
+    expect plain.exit_code == 0
+    expect plain.stdout.starts_with("RECORDING LIST: 12 to record, 0 to reuse\n")
   })
 }
 
 const greeting = "choice time: morning, evening\nscript\nGood \{time}. | [pause 1s] | Rest."
-const greeting_takes = "morning.wav: Good morning.\nrest.wav: Rest."
-
-// Runs a command with these takes as its --recorded file, and the script in the file "welcome".
-fn run_with_takes(command: Str, text: Str, takes: Str) -> CommandResult {
-  write_file("welcome", text)
-  write_file("have", takes)
-  run_command("{command} --recorded have")
-}
+const greeting_takes = ["morning.wav: Good morning.", "rest.wav: Rest."]
 
 test "--retake lists a take to record, and it's still played by its name" with scenarios {
   with_tool(() => {
@@ -451,11 +458,11 @@ test "todo prints each retake once, in the list's order and in its usual spellin
       script
       Welcome. | Lie down, | <soft>and close [pause 1s] your eyes.</soft> | Rest.
       """
-    have = """
-      take 7, soft.wav: <soft>and</soft>  <soft>close [pause 1.0s] your eyes.</soft>
-      rest.wav: Rest.
-      hello.wav: Welcome.
-      """
+    have = [
+      "take 7, soft.wav: <soft>and</soft>  <soft>close [pause 1.0s] your eyes.</soft>",
+      "rest.wav: Rest.",
+      "hello.wav: Welcome.",
+    ]
     command = "todo welcome --retake 'take 7, soft.wav' --retake hello.wav --retake hello.wav"
     expect run_with_takes(command, text, have) == printing("""
 
@@ -469,7 +476,7 @@ test "todo prints each retake once, in the list's order and in its usual spellin
 test "a retake isn't marked as reused in the JSON" with scenarios {
   with_tool(() => {
     text = "script\nRest. | Breathe. | Rest."
-    have = "breathe.wav: Breathe.\nrest.wav: Rest."
+    have = ["breathe.wav: Breathe.", "rest.wav: Rest."]
     expect run_with_takes("compile welcome --retake rest.wav --json", text, have) == printing(
       [
         `{"choices":{},"never":[],`,
@@ -484,7 +491,7 @@ test "a retake isn't marked as reused in the JSON" with scenarios {
 
 test "--retake takes a name that begins with a dash" with scenarios {
   with_tool(() => {
-    expect run_with_takes("todo welcome --retake -old.wav", "script\nRest.", "-old.wav: Rest.")
+    expect run_with_takes("todo welcome --retake -old.wav", "script\nRest.", ["-old.wav: Rest."])
       == printing("\n-old.wav: Rest.")
   })
 }
@@ -494,7 +501,7 @@ test "--retake refuses the first name that isn't exactly a recording's" with sce
     refusal = "reclist: --retake: no --recorded file lists"
     for name in ["Morning.wav", " rest.wav", "cafe\u{301}", ""] {
       command = "todo welcome --retake rest.wav --retake '{name}' --retake A"
-      expect run_with_takes(command, greeting, "{greeting_takes}\ncaf\u{e9}: Coffee.")
+      expect run_with_takes(command, greeting, greeting_takes + ["caf\u{e9}: Coffee."])
         == failing(2, "{refusal} \"{name}\"")
     }
 
@@ -506,24 +513,23 @@ fn unlisted_warning(name: Str) -> Text {
   "have: warning: {name} isn't in the recording list and won't be recorded again, so delete its line"
 }
 
-// The lines are printed, with a warning of this unlisted take.
-fn printing_without(name: Str, lines: Str) -> CommandResult {
+fn printing_and_warning_of(name: Str, lines: Str) -> CommandResult {
   CommandResult { ..printing(lines), stderr: "{unlisted_warning(name)}\n" }
 }
 
 test "each command warns of a spoiled take that won't be recorded again" with scenarios {
   with_tool(() => {
     text = "script\nSit down, | and rest."
-    have = "sit.wav: Sit down, and rest."
+    have = ["sit.wav: Sit down, and rest."]
     for command in ["compile welcome", "compile welcome --json", "todo welcome", "play welcome"] {
-      without = run_with_takes("{command} --span", text, "")
+      without = run_with_takes("{command} --span", text, [])
       expect run_with_takes("{command} --span --retake sit.wav", text, have)
         == CommandResult { ..without, stderr: "{unlisted_warning("sit.wav")}\n" }
     }
 
-    have_two = "click.wav: Rest.\ngood.wav: Rest."
+    have_two = ["click.wav: Rest.", "good.wav: Rest."]
     expect run_with_takes("play welcome --retake click.wav", "script\nRest.", have_two)
-      == printing_without("click.wav", "play  good.wav  Rest.")
+      == printing_and_warning_of("click.wav", "play  good.wav  Rest.")
   })
 }
 
@@ -531,12 +537,15 @@ test "with --span, a spoiled take is recorded again only for one phrase" with sc
   with_tool(() => {
     text = "script\nWelcome. | Sit down, | and rest."
     have = ["welcome-3fc2118d: Welcome.", "sit.wav: Sit down, and rest."]
-    expect run_spanning("todo welcome --retake welcome-3fc2118d", text, have)
+    expect run_with_takes("todo welcome --retake welcome-3fc2118d --span", text, have)
       == printing("\nwelcome-3fc2118d: Welcome.")
 
     // To record all of sit.wav would cost a take that isn't needed without --span.
-    expect run_spanning("todo welcome --retake sit.wav", text, have)
-      == printing_without("sit.wav", "\nsit-down-f0c8bc1e: Sit down,\nand-rest-2d8b5109: and rest.")
+    expect run_with_takes("todo welcome --retake sit.wav --span", text, have)
+      == printing_and_warning_of(
+        "sit.wav",
+        "\nsit-down-f0c8bc1e: Sit down,\nand-rest-2d8b5109: and rest.",
+      )
   })
 }
 
@@ -544,11 +553,12 @@ test "--span plays a good take in place of a spoiled one" with scenarios {
   with_tool(() => {
     text = "script\nIn, | hold, | out."
     have = ["a: In, hold,", "b: out.", "c: In,", "d: hold, out.", "e: In, hold,"]
-    expect run_spanning("play welcome", text, have) == printing("play  a  In, hold,\nplay  b  out.")
-    expect run_spanning("play welcome --retake a", text, have)
-      == printing_without("a", "play  e  In, hold,\nplay  b  out.")
-    expect run_spanning("play welcome --retake b", text, have)
-      == printing_without("b", "play  c  In,\nplay  d  hold, out.")
+    expect run_with_takes("play welcome --span", text, have)
+      == printing("play  a  In, hold,\nplay  b  out.")
+    expect run_with_takes("play welcome --retake a --span", text, have)
+      == printing_and_warning_of("a", "play  e  In, hold,\nplay  b  out.")
+    expect run_with_takes("play welcome --retake b --span", text, have)
+      == printing_and_warning_of("b", "play  c  In,\nplay  d  hold, out.")
   })
 }
 
