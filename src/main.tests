@@ -32,6 +32,21 @@ pub fn failing(exit_code: u8, message: Str) -> CommandResult {
 
 // What each command prints.
 
+const three_goals = """
+  choice goal: sleep, focus, calm
+  choice time: morning, evening
+  never goal is sleep and time is morning
+  """
+
+const settling = three_goals + "\n" + """
+  tones: soft
+  word aim by goal
+    sleep: rest
+    else: settle
+  script
+  [if time is evening] Tonight, [else] Today, [end] <soft>\{aim}.</soft> | [pause 1s] Begin.
+  """
+
 test "compile prints the recording list and the playback program" with scenarios {
   with_tool(() => {
     expect run_command("compile small") == printing("""
@@ -51,6 +66,28 @@ test "compile prints the recording list and the playback program" with scenarios
   })
 }
 
+test "options that share a word's row share its recordings and steps" with scenarios {
+  with_tool(() => {
+    expect run_with_takes("compile welcome", settling, ["begin.wav: Begin."]) == printing("""
+      RECORDING LIST: 3 to record, 1 to reuse
+      record  tonight-rest-855b6aa4    Tonight, <soft>rest.</soft>
+      record  tonight-settle-63e28f40  Tonight, <soft>settle.</soft>
+      record  today-settle-1090de2c    Today, <soft>settle.</soft>
+      reuse   begin.wav                Begin.
+
+      PLAYBACK PROGRAM
+      choice goal: sleep, focus, calm
+      choice time: morning, evening
+      never goal is sleep and time is morning
+      play   tonight-rest-855b6aa4    if goal is sleep
+      play   tonight-settle-63e28f40  if goal is not sleep and time is evening
+      play   today-settle-1090de2c    if time is morning
+      pause  1s
+      play   begin.wav
+      """)
+  })
+}
+
 test "--json prints the same for an app" with scenarios {
   with_tool(() => {
     write_file("tiny", "choice a: x, y, z\nnever a is z\nscript\n[pause 0.25s][if a is x]Hi[end]")
@@ -61,6 +98,23 @@ test "--json prints the same for an app" with scenarios {
         `"recordings":[{"name":"hi","words":"Hi","reused":true}],`,
         `"steps":[{"when":{"all":[]},"pause_ms":250},`,
         `{"when":{"chose":{"choice":"a","options":["x"]}},"play":"hi"}]}`,
+      ].join("")
+    )
+  })
+}
+
+test "--json names the options that a step refuses, if they're fewer" with scenarios {
+  with_tool(() => {
+    text = "{three_goals}\nscript\n[if goal is focus/calm] Sit up. [end] | [pause 0.25s]\n"
+    write_file("welcome", text)
+    expect run_command("compile welcome --json") == printing(
+      [
+        `{"choices":{"goal":["sleep","focus","calm"],"time":["morning","evening"]},`,
+        `"never":[{"all":[{"chose":{"choice":"goal","options":["sleep"]}},`,
+        `{"chose":{"choice":"time","options":["morning"]}}]}],`,
+        `"recordings":[{"name":"sit-up-1accaf0f","words":"Sit up.","reused":false}],`,
+        `"steps":[{"when":{"not":{"chose":{"choice":"goal","options":["sleep"]}}},`,
+        `"play":"sit-up-1accaf0f"},{"when":{"all":[]},"pause_ms":250}]}`,
       ].join("")
     )
   })
@@ -81,6 +135,31 @@ test "existing recordings are marked, and played by their own names" with scenar
     write_file("have", "hi.wav")
     expect run_command("compile small --recorded have")
       == failing(1, "have:1:1: expected a recording's name, a colon and its words")
+  })
+}
+
+test "a take matches however it's typed, but not with its tones in another order" with scenarios {
+  with_tool(() => {
+    text = """
+      tones: soft, slow
+      script
+      <soft>Lie</soft> <soft>down.</soft> | Caf\u{e9}. |
+      <soft><slow>Rest.</slow></soft> | <slow><soft>Rest.</soft></slow>
+      """
+    have = [
+      "lie.wav: <soft>Lie down.</soft>",
+      "cafe.wav: Cafe\u{301}.",
+      "rest.wav: <soft><slow>Rest.</slow></soft>",
+    ]
+    expect run_with_takes("todo welcome", text, have)
+      == printing("\nrest-bc289b1e: <slow><soft>Rest.</soft></slow>")
+  })
+}
+
+test "a new recording gets another name if a take has its usual one" with scenarios {
+  with_tool(() => {
+    expect run_with_takes("todo welcome", "script\nRest.\n", ["rest-a7589399: Wake up."])
+      == printing("\nrest-a7589399-2: Rest.")
   })
 }
 
@@ -131,6 +210,17 @@ test "warnings go to standard error, and don't stop the command" with scenarios 
   })
 }
 
+test "words that a never line rules out are warned of, and not listed" with scenarios {
+  with_tool(() => {
+    text = "{three_goals}\nscript\nRest. |\n[if goal is sleep and time is morning] Nap. [end]\n"
+    write_file("welcome", text)
+    expect run_command("todo welcome") == CommandResult {
+      stdout: "\nrest-a7589399: Rest.\n",
+      stderr: "welcome:6:40: warning: no listener can come to this\n",
+    }
+  })
+}
+
 // Reading the files.
 
 test "a mistake in a script exits with 1, and says where it is" with scenarios {
@@ -138,6 +228,12 @@ test "a mistake in a script exits with 1, and says where it is" with scenarios {
     write_file("typo", "script\nHello \{nmae}")
     expect run_command("compile typo")
       == failing(1, `typo:2:8: there is no word or choice called "nmae"`)
+
+    write_file(
+      "gap",
+      "choice goal: sleep, focus, calm\nword aim by goal\n  sleep/calm: rest\nscript\n\{aim}\n",
+    )
+    expect run_command("compile gap") == failing(1, "gap:2:5: aim has no row for focus")
 
     write_file("nobody", "choice a: b\nnever a is b\nscript")
     expect run_command("compile nobody")
@@ -253,5 +349,9 @@ test "play refuses a listener that the script doesn't cover" with scenarios {
     ] {
       expect run_command("play small {given}") == failing(2, "reclist: {message}")
     }
+
+    write_file("welcome", settling)
+    expect run_command("play welcome time=morning goal=sleep")
+      == failing(2, "reclist: the script says: never goal is sleep and time is morning")
   })
 }

@@ -83,6 +83,22 @@ test "--span sees the pause after a phrase that's played before someone else's c
   })
 }
 
+test "--span plays the take with this listener's pause, and then their closing one" with scenarios {
+  with_tool(() => {
+    text = """
+      choice pace: quick, slow, held
+      script
+      In, [if pace is slow] [pause 1s] [else if pace is quick] | [else] hold, [end] | out.
+      [if pace is slow] | [pause 2s] [end]
+      """
+    have = ["quick.wav: In, out.", "slow.wav: In, [pause 1s] out."]
+    expect run_with_takes("play welcome --span pace=slow", text, have) == printing("""
+      play   slow.wav  In, [pause 1s] out.
+      pause  2s
+      """)
+  })
+}
+
 test "--span plays the fewest new recordings, and not the longest one" with scenarios {
   with_tool(() => {
     text = "script\nWelcome. | Sit down. | Breathe. | Rest."
