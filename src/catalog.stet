@@ -50,7 +50,7 @@ fn spelling(pieces: [Piece]) -> Text {
   var out = ""
   for piece in pieces {
     match piece {
-      :text(run) => out.add("\n{run.tones.join(",")}\n{run.text}")
+      :text(toned) => out.add("\n{toned.tones.join(",")}\n{toned.text}")
       :space => out.add(" ")
       :pause(length) => out.add(" \t{length.units} ")
     }

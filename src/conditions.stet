@@ -69,7 +69,7 @@ fn read_part(edit input: Scanner, choices: [Choice]) -> Condition {
     return inner
   }
 
-  choice = read_choice(edit input, choices)
+  choice = read_known_choice(edit input, choices)
   if not source.eat_keyword(edit input, "is") { fail input.error(`expected "is"`) }
   is_negated = source.eat_keyword(edit input, "not")
   names = source.read_names(edit input, "an option", "/")
@@ -77,7 +77,7 @@ fn read_part(edit input: Scanner, choices: [Choice]) -> Condition {
   if is_negated { :opposite(chose) } else { chose }
 }
 
-pub fn read_choice(edit input: Scanner, choices: [Choice]) -> Int {
+pub fn read_known_choice(edit input: Scanner, choices: [Choice]) -> Int {
   name = source.read_name(edit input, "a choice")
   choices.find_where(choice => choice.name == name.text)
     else fail input.error_at(name.at, "there is no choice called \"{name.text}\"")

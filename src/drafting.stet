@@ -35,7 +35,7 @@ pub fn across_cut(draft: [Piece], cue: Cue) -> List<Piece> {
   }
 
   proof heard_with_a_space(draft, pieces)
-  phrase.join_runs(draft + [:space] + pieces)
+  phrase.join_texts(draft + [:space] + pieces)
 }
 
 proof fn heard_with_a_space(first: [Piece], second: [Piece]) {

@@ -65,7 +65,7 @@ pub fn expand(script: Script) -> List<Step> {
   possible = diagram.meeting(script.possible())
   if possible is :nobody { fail NoListeners {} }
 
-  speaking = lookahead.with_words_to_come(edit diagram, script.passages)
+  awaiting_words = lookahead.with_words_to_come(edit diagram, script.passages)
   var steps = List<Step>(), drafts = Groups<Piece>()
   drafts[[]] = possible
   prove every listener: [Int] {
@@ -91,7 +91,7 @@ pub fn expand(script: Script) -> List<Step> {
 
     audience = diagram.meeting(passage.when)
     if passage.is_break() and audience is not :everybody {
-      play_early(edit diagram, edit drafts, edit steps, at, speaking[at], possible, script)
+      play_early(edit diagram, edit drafts, edit steps, at, awaiting_words[at], possible, script)
     }
 
     read_passage(edit diagram, edit drafts, edit steps, at, audience, possible, script)
@@ -122,13 +122,13 @@ fn play_early(
   edit drafts: Groups<Piece>,
   edit steps: List<Step>,
   at: Size,
-  speaking: Audience,
+  awaiting_words: Audience,
   possible: Audience,
   script: Script,
 ) {
   proved require at < script.passages.size, diagram.knows(possible), are_known(diagram, drafts)
   proved require are_parts_of(diagram, drafts, possible), are_taken(steps, diagram, possible)
-  proved require lookahead.has_speakers(diagram, speaking, script.passages[at..])
+  proved require lookahead.has_all_awaiting_words(diagram, awaiting_words, script.passages[at..])
   claim diagram.extends(old diagram) and are_known(diagram, drafts)
   claim are_parts_of(diagram, drafts, possible) and are_taken(steps, diagram, possible)
   claim every listener: [Int] {
@@ -138,7 +138,7 @@ fn play_early(
     }
   }
 
-  ready = lookahead.ready(edit diagram, drafts, speaking)
+  ready = lookahead.ready(edit diagram, drafts, awaiting_words)
   if ready is :nobody { return }
 
   prove every listener: [Int] {

@@ -20,11 +20,12 @@ const max_new_forks = 200
 // For each passage, an audience with all who come to words, there or later, before their next cut.
 pub fn with_words_to_come(edit diagram: Diagram, passages: [Passage]) -> List<Audience> {
   claim diagram.extends(old diagram) and result.size == passages.size
-  claim every at, audience in result { has_speakers(diagram, audience, passages[at..]) }
+  claim every at, audience in result { has_all_awaiting_words(diagram, audience, passages[at..]) }
 
   var found = List.filled(passages.size, Audience.everybody), later = Audience.nobody
   for at, passage in reverse passages {
-    invariant diagram.extends(old diagram) and has_speakers(diagram, later, passages[at..])
+    invariant diagram.extends(old diagram)
+      and has_all_awaiting_words(diagram, later, passages[at..])
 
     if passage.content is not :say(pieces) or has_text(pieces) {
       audience = diagram.meeting(passage.when)
@@ -46,13 +47,13 @@ pub fn with_words_to_come(edit diagram: Diagram, passages: [Passage]) -> List<Au
 
 // The listeners of the drafts that needn't wait. A draft is taken whole or not at all, since
 // splitting it would make its steps' conditions longer.
-pub fn ready(edit diagram: Diagram, drafts: Groups<Piece>, speaking: Audience) -> Audience {
-  proved require are_known(diagram, drafts), diagram.knows(speaking)
+pub fn ready(edit diagram: Diagram, drafts: Groups<Piece>, awaiting_words: Audience) -> Audience {
+  proved require are_known(diagram, drafts), diagram.knows(awaiting_words)
   claim diagram.extends(old diagram) and diagram.knows(result)
   claim every listener: [Int] {
     every own: List<Piece> {
       if is_only_in(old diagram, drafts, own, listener) and diagram.includes(result, listener) {
-        has_no_text(own) or not (old diagram).includes(speaking, listener)
+        has_no_text(own) or not (old diagram).includes(awaiting_words, listener)
       }
     }
   }
@@ -63,13 +64,13 @@ pub fn ready(edit diagram: Diagram, drafts: Groups<Piece>, speaking: Audience) -
     invariant every listener: [Int] {
       every own: List<Piece> {
         if is_only_in(old diagram, drafts, own, listener) and diagram.includes(found, listener) {
-          has_no_text(own) or not (old diagram).includes(speaking, listener)
+          has_no_text(own) or not (old diagram).includes(awaiting_words, listener)
         }
       }
     }
 
     if draft.is_empty() { continue }
-    if not has_text(draft) or diagram.both(group, speaking) is :nobody {
+    if not has_text(draft) or diagram.both(group, awaiting_words) is :nobody {
       found = diagram.either(found, group)
     }
   }

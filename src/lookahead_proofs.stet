@@ -32,7 +32,11 @@ pub spec fn has_words_to_come(passages: [Passage], listener: [Int]) -> Bool {
 }
 
 // The audience has all who come to words before their first cut, and may have others.
-pub spec fn has_speakers(diagram: Diagram, audience: Audience, passages: [Passage]) -> Bool {
+pub spec fn has_all_awaiting_words(
+  diagram: Diagram,
+  audience: Audience,
+  passages: [Passage],
+) -> Bool {
   diagram.knows(audience) and every listener: [Int] {
     if has_words_to_come(passages, listener) { diagram.includes(audience, listener) }
   }

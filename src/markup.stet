@@ -4,7 +4,7 @@ import scan { Scanner }
 import unicode
 import ./audiences { Diagram }
 import ./conditions { Choice, Condition }
-import ./phrase { Piece, Run, Seconds }
+import ./phrase { Piece, TonedText, Seconds }
 import ./source
 import ./ties
 
@@ -152,7 +152,7 @@ fn read_piece(edit input: Scanner) -> Piece {
   if input.eat(`\`) {
     if input.peek() is some(char) and phrase.is_mark(char) {
       _ = input.next()
-      return :text(Run { text: "{char}" })
+      return :text(TonedText { text: "{char}" })
     }
 
     fail input.error_at(at, `a backslash can only come before one of [ ] { } < > | # \`)
@@ -163,7 +163,7 @@ fn read_piece(edit input: Scanner) -> Piece {
   })
 
   // An accent shouldn't make a new phrase by the way that it was typed.
-  if not text.is_empty() { return :text(Run { text: unicode.nfc(text) }) }
+  if not text.is_empty() { return :text(TonedText { text: unicode.nfc(text) }) }
 
   fail input.error(match input.peek() else panic("a block reads no piece at the end") {
     '[' => "expected [if …], [else], [end] or [pause …]"
@@ -226,7 +226,7 @@ fn read_toned(edit input: Scanner, scope: Scope, extent: Extent, at: Size) -> Li
   for edit passage in passages {
     :say(pieces) = edit passage.content else continue
     for edit piece in pieces {
-      if edit piece is :text(run) { run.tones.insert(0, tone.text) }
+      if edit piece is :text(toned) { toned.tones.insert(0, tone.text) }
     }
   }
 

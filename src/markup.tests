@@ -12,7 +12,7 @@ fn told(text: Str, goal: Int = 0) -> Text {
   pieces = parse(text).filter(passage => passage.when.holds([goal])).flat_map(passage => {
     match passage.content {
       :say(said) => copy said
-      :cut => [:space, :text(Run { text: "/" }), :space]
+      :cut => [:space, :text(TonedText { text: "/" }), :space]
     }
   })
 

@@ -164,7 +164,7 @@ pub fn sounds_of(said: Phrase) -> List<Sound> {
   var ear = Ear {}
   for piece in said.pieces {
     match piece {
-      :text(run) => ear.hear(run.text, run.tones)
+      :text(toned) => ear.hear(toned.text, toned.tones)
       :space => ear.hear(" ", [])
       :pause(length) => ear.wait(length)
     }

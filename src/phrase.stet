@@ -10,10 +10,10 @@ pub type Seconds = Decimal(3)
 pub type Words = Text where it.size > 0 and it[0] != ' ' and it[it.size - 1] != ' '
 
 // Some text with no space in it, or in a Phrase several words. The outermost tone is first.
-pub data Run { text: Words, tones: List<Text> = [] }
+pub data TonedText { text: Words, tones: List<Text> = [] }
 
 // Two texts with nothing between them are parts of one word, as in `{name}'s`.
-pub type Piece = text(Run) | space | pause(Seconds)
+pub type Piece = text(TonedText) | space | pause(Seconds)
 
 pub fn has_text(pieces: [Piece]) -> Bool { pieces.any(piece => piece is :text(_)) }
 
@@ -32,14 +32,14 @@ pub proof fn equal_just_if_they_sound_alike(a: Phrase, b: Phrase) {
   if a.sounds() == b.sounds() { same_pieces(a.pieces, b.pieces) }
 }
 
-// Runs that have no pause between them differ in their tones, and a space only ever parts two runs.
+// Texts with no pause between them differ in their tones, and a space only ever parts two texts.
 spec fn is_joined(pieces: [Piece]) -> Bool {
   last = pieces.last() else return true
   earlier = pieces[..pieces.size - 1]
   is_joined(earlier) and match last {
     :space => earlier.last() is some(:text(_))
     :pause(_) => earlier.last() is not some(:space)
-    :text(run) => trimmed(earlier).last() is not some(:text(other)) or other.tones != run.tones
+    :text(toned) => trimmed(earlier).last() is not some(:text(other)) or other.tones != toned.tones
   }
 }
 
@@ -61,7 +61,7 @@ pub fn is_mark(char: Char) -> Bool { u8.of(Int(char)) is some(byte) and marks.ha
 
 // A letter and its accent may come in two pieces, with a mark such as `[if …]` between them. If
 // these two could be that, this returns them as they'd be had they been typed together.
-pub fn recomposed(first: Piece, second: Piece) -> Run? {
+pub fn recomposed(first: Piece, second: Piece) -> TonedText? {
   claim if first is :text(a)
       and second is :text(b)
       and a.tones == b.tones
@@ -74,7 +74,7 @@ pub fn recomposed(first: Piece, second: Piece) -> Run? {
   :text(start) = first else return none
   :text(rest) = second else return none
   if rest.text.is_ascii() or start.tones != rest.tones { return none }
-  Run { text: unicode.nfc(start.text + rest.text), tones: start.tones }
+  TonedText { text: unicode.nfc(start.text + rest.text), tones: start.tones }
 }
 
 pub fn Stretch.of(pieces: [Piece]) -> Stretch {
@@ -92,7 +92,7 @@ pub fn Stretch.of(pieces: [Piece]) -> Stretch {
   proof heard_apart(pieces[..end + 1], start)
   Stretch {
     before: pauses_in(pieces[..start]),
-    phrase: Phrase { pieces: join_runs(pieces[start..end + 1]) },
+    phrase: Phrase { pieces: join_texts(pieces[start..end + 1]) },
     after: pauses_in(pieces[end + 1..]),
   }
 }
@@ -109,8 +109,8 @@ fn pauses_in(pieces: [Piece]) -> List<Seconds> {
   lengths
 }
 
-// Joins neighbors that have the same tones, and keeps a space only where it parts two runs.
-pub fn join_runs(pieces: [Piece]) -> List<Piece> {
+// Joins neighbors that have the same tones, and keeps a space only where it parts two texts.
+pub fn join_texts(pieces: [Piece]) -> List<Piece> {
   claim sounds_of(result) == sounds_of(pieces) and is_joined(result)
   claim if pieces.first() is some(:text(_)) { result.first() is some(:text(_)) }
   claim if pieces.last() is some(:text(_)) { result.last() is some(:text(_)) }
@@ -123,7 +123,7 @@ pub fn join_runs(pieces: [Piece]) -> List<Piece> {
     match piece {
       :space => {}
       :pause(_) => joined.push(piece)
-      :text(run) => add_run(edit joined, run, is_after_space)
+      :text(toned) => add_text(edit joined, toned, is_after_space)
     }
 
     is_after_space = piece is :space
@@ -132,25 +132,25 @@ pub fn join_runs(pieces: [Piece]) -> List<Piece> {
   joined
 }
 
-fn add_run(edit joined: List<Piece>, run: Run, is_after_space: Bool) {
+fn add_text(edit joined: List<Piece>, toned: TonedText, is_after_space: Bool) {
   proved require is_joined(joined), joined.last() is not some(:space)
   claim is_joined(joined) and joined.last() is some(:text(_))
   claim if (old joined).first() is none | some(:text(_)) { joined.first() is some(:text(_)) }
   claim if is_after_space and sounds_of(old joined).last() is some(:letter(_, _)) {
-    sounds_of(joined) == sounds_of(old joined) + [:gap] + sounds_in(run)
+    sounds_of(joined) == sounds_of(old joined) + [:gap] + sounds_in(toned)
   } else {
-    sounds_of(joined) == sounds_of(old joined) + sounds_in(run)
+    sounds_of(joined) == sounds_of(old joined) + sounds_in(toned)
   }
 
   if edit joined.last() is some(:text(previous)) {
-    if previous.tones == run.tones {
-      return add_words(edit previous.text, run.text, is_after_space)
+    if previous.tones == toned.tones {
+      return add_words(edit previous.text, toned.text, is_after_space)
     }
 
     if is_after_space { joined.push(:space) }
   }
 
-  joined.push(:text(run))
+  joined.push(:text(toned))
 }
 
 fn add_words(edit text: Text, more: Str, is_after_space: Bool) {
@@ -160,7 +160,7 @@ fn add_words(edit text: Text, more: Str, is_after_space: Bool) {
 
 // The words alone, with no tones or pauses.
 pub fn Phrase.plain(self) -> Text {
-  @pieces.map(piece => if piece is :text(run) { copy run.text } else { " " }).join("")
+  @pieces.map(piece => if piece is :text(toned) { copy toned.text } else { " " }).join("")
 }
 
 // The phrase as a script would spell it.
@@ -170,12 +170,15 @@ pub fn Phrase.written(self) -> Text {
     match piece {
       :space => gap = " "
       :pause(length) => gap = "{gap.trim_end()} [pause {written_seconds(length)}] "
-      :text(run) => {
-        while not run.tones.starts_with(open) and open.pop() is some(tone) { out.add("</{tone}>") }
+      :text(toned) => {
+        while not toned.tones.starts_with(open) and open.pop() is some(tone) {
+          out.add("</{tone}>")
+        }
+
         out.add(replace(edit gap, ""))
-        for tone in run.tones[open.size..] { out.add("<{tone}>") }
-        open = run.tones
-        add_escaped(edit out, run.text)
+        for tone in toned.tones[open.size..] { out.add("<{tone}>") }
+        open = toned.tones
+        add_escaped(edit out, toned.text)
       }
     }
   }

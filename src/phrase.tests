@@ -1,4 +1,4 @@
-fn say(text: Str, tones: [Text] = []) -> Piece { :text(Run { text, tones: copy tones }) }
+fn say(text: Str, tones: [Text] = []) -> Piece { :text(TonedText { text, tones: copy tones }) }
 
 fn phrase_of(pieces: [Piece]) -> Phrase {
   Stretch.of(pieces).phrase else panic("the test gives some words")

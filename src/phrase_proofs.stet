@@ -24,45 +24,45 @@ spec fn ends_in(heard: [Sound], tones: List<Text>) -> Bool {
   }
 }
 
-proof fn run_keeps_its_tones(earlier: [Sound], run: Run, count: Int) {
-  require 0 < count <= run.text.size
-  claim ends_in(earlier + sounds_in(run)[..count], run.tones)
+proof fn text_keeps_its_tones(earlier: [Sound], toned: TonedText, count: Int) {
+  require 0 < count <= toned.text.size
+  claim ends_in(earlier + sounds_in(toned)[..count], toned.tones)
 
-  if count > 1 { run_keeps_its_tones(earlier, run, count - 1) }
+  if count > 1 { text_keeps_its_tones(earlier, toned, count - 1) }
 }
 
-// The sounds show where their last run began, since that's where its tones did.
-proof fn same_last_run(before_a: [Sound], a: Run, before_b: [Sound], b: Run) {
+// The sounds show where their last text began, since that's where its tones did.
+proof fn same_last_text(before_a: [Sound], a: TonedText, before_b: [Sound], b: TonedText) {
   require before_a + sounds_in(a) == before_b + sounds_in(b)
   require not ends_in(before_a, a.tones), not ends_in(before_b, b.tones)
   claim a == b and before_a == before_b
 
   spec all = before_a + sounds_in(a)
-  prove all[all.size - 1] == sounds_in(a)[a.text.size - 1]  // One letter ends both runs.
+  prove all[all.size - 1] == sounds_in(a)[a.text.size - 1]  // One letter ends both texts.
   prove all[all.size - 1] == sounds_in(b)[b.text.size - 1]  // This is the other half of that.
   prove a.tones == b.tones                                  // They are that letter's tones.
   if a.text.size < b.text.size {
     // Then what's before `a` would end with a part of `b`, in the same tones.
-    run_keeps_its_tones(before_b, b, b.text.size - a.text.size)
+    text_keeps_its_tones(before_b, b, b.text.size - a.text.size)
   } else if b.text.size < a.text.size {
     // The same goes the other way round.
-    run_keeps_its_tones(before_a, a, a.text.size - b.text.size)
+    text_keeps_its_tones(before_a, a, a.text.size - b.text.size)
   }
 }
 
-// What's heard before a run that comes after these pieces.
+// What's heard before a text that comes after these pieces.
 spec fn lead_in(pieces: [Piece]) -> [Sound] {
   if pieces.last() is some(:space) { sounds_of(pieces) + [:gap] } else { sounds_of(pieces) }
 }
 
-proof fn last_run(pieces: [Piece], run: Run) {
-  require is_joined(pieces), pieces.last() == Piece.text(run)
+proof fn last_text(pieces: [Piece], toned: TonedText) {
+  require is_joined(pieces), pieces.last() == Piece.text(toned)
 
   spec earlier = pieces[..pieces.size - 1]
   claim is_joined(trimmed(earlier)) and trimmed(earlier).last() is not some(:space)
   claim sounds_of(trimmed(earlier)) == sounds_of(earlier)
-  claim sounds_of(pieces) == lead_in(earlier) + sounds_in(run)
-  claim not ends_in(lead_in(earlier), run.tones)
+  claim sounds_of(pieces) == lead_in(earlier) + sounds_in(toned)
+  claim not ends_in(lead_in(earlier), toned.tones)
   claim (lead_in(earlier).last() is some(:gap)) == (earlier.last() is some(:space))
 }
 
@@ -75,10 +75,10 @@ proof fn same_pieces(a: [Piece], b: [Piece]) {
   if a.size > 0 and b.size > 0 {
     rest_a = a[..a.size - 1]
     rest_b = b[..b.size - 1]
-    if a[a.size - 1] is :text(run_a) and b[b.size - 1] is :text(run_b) {
-      last_run(a, run_a)
-      last_run(b, run_b)
-      same_last_run(lead_in(rest_a), run_a, lead_in(rest_b), run_b)
+    if a[a.size - 1] is :text(text_a) and b[b.size - 1] is :text(text_b) {
+      last_text(a, text_a)
+      last_text(b, text_b)
+      same_last_text(lead_in(rest_a), text_a, lead_in(rest_b), text_b)
       same_pieces(trimmed(rest_a), trimmed(rest_b))
     } else {
       same_pieces(rest_a, rest_b)

@@ -1,7 +1,7 @@
-import ./phrase { Run, Stretch }
+import ./phrase { TonedText, Stretch }
 
 fn saying(text: Str, tones: [Text] = []) -> Phrase {
-  Stretch.of([:text(Run { text, tones: copy tones })]).phrase else panic("it has words")
+  Stretch.of([:text(TonedText { text, tones: copy tones })]).phrase else panic("it has words")
 }
 
 test "phrases share a recording only if their words and tones match" {

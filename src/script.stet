@@ -4,7 +4,7 @@ import scan { Scanner }
 import ./conditions { Choice, Condition, option_of }
 import ./markup { Passage, Scope }
 import ./order { Order }
-import ./phrase { Run }
+import ./phrase { TonedText }
 import ./source { Name }
 import ./ties
 
@@ -47,7 +47,7 @@ pub fn parse(file: Str) -> Script {
     if source.eat_keyword(edit input, "script") { break }
 
     if source.eat_keyword(edit input, "choice") {
-      read_choice(edit input, edit scope)
+      declare_choice(edit input, edit scope)
     } else if source.eat_keyword(edit input, "tones") {
       source.expect_mark(edit input, ":")
       tones.append(read_distinct_names(edit input, "a tone"))
@@ -55,7 +55,7 @@ pub fn parse(file: Str) -> Script {
     } else if source.eat_keyword(edit input, "never") {
       impossible.push(conditions.read(edit input, scope.choices))
     } else if source.eat_keyword(edit input, "word") {
-      read_word(edit input, edit scope)
+      declare_word(edit input, edit scope)
     } else {
       fail input.error(`expected "choice", "tones", "never", "word" or "script"`)
     }
@@ -70,14 +70,14 @@ pub fn parse(file: Str) -> Script {
 }
 
 // Reads `goal: sleep, focus`. From then on, `{goal}` says the name of the listener's option.
-fn read_choice(edit input: Scanner, edit scope: Scope) {
+fn declare_choice(edit input: Scanner, edit scope: Scope) {
   name = read_new_name(edit input, scope)
   source.expect_mark(edit input, ":")
   options = read_distinct_names(edit input, "an option")
   var spoken = List<Passage>()
   for option, text in options {
     when = Condition.chose(scope.choices.size, [option])
-    spoken.push(Passage { when, content: :say([:text(Run { text })]), at: input.offset() })
+    spoken.push(Passage { when, content: :say([:text(TonedText { text })]), at: input.offset() })
   }
 
   scope.words[name] = spoken
@@ -85,11 +85,11 @@ fn read_choice(edit input: Scanner, edit scope: Scope) {
 }
 
 // Reads `aim by goal`, and the indented rows below it, which have to cover each option once.
-fn read_word(edit input: Scanner, edit scope: Scope) {
+fn declare_word(edit input: Scanner, edit scope: Scope) {
   at = input.offset()
   name = read_new_name(edit input, scope)
   if not source.eat_keyword(edit input, "by") { fail input.error(`expected "by"`) }
-  choice = conditions.read_choice(edit input, scope.choices)
+  choice = conditions.read_known_choice(edit input, scope.choices)
   var is_covered = List.filled(scope.choices[choice].options.size, false)
   var spoken = List<Passage>(), has_else = false
   while eat_row_start(edit input) {
