@@ -16,24 +16,24 @@ import ./meaning { Clip, after_reading, clips_of, scripted }
 import ./phrase { Piece }
 import ./script { Script }
 
-// A listener hears the cues whose conditions hold for them, in order. The steps that play one set
-// of drafts are a batch, which is known by the position of its first step. A batch's phrases come
-// together, and nobody hears two of them.
-pub data Step { when: Condition, cue: Cue, batch: Size }
+// A step of the playback, before its phrase has a recording. The steps that play one set of drafts
+// are a batch, which is known by the position of its first step. A batch's phrases come together,
+// and nobody hears two of them.
+pub data PlannedStep { when: Condition, cue: Cue, batch: Size }
 
 pub data NoListeners {}
 
-pub spec fn heard(steps: [Step], listener: [Int]) -> [Clip] {
+pub spec fn heard(steps: [PlannedStep], listener: [Int]) -> [Clip] {
   steps.filter(step => step.when.is_met(listener)).map(step => step.cue.clip())
 }
 
-pub proof fn heard_in_turn(first: [Step], second: [Step], listener: [Int]) {
+pub proof fn heard_in_turn(first: [PlannedStep], second: [PlannedStep], listener: [Int]) {
   about heard(first + second, listener)
   claim heard(first + second, listener) == heard(first, listener) + heard(second, listener)
 }
 
 // Each step is taken by one of the audience.
-pub spec fn are_taken(steps: [Step], diagram: Diagram, audience: Audience) -> Bool {
+pub spec fn are_taken(steps: [PlannedStep], diagram: Diagram, audience: Audience) -> Bool {
   every step in steps {
     any listener: [Int] {
       diagram.includes(audience, listener) and step.when.is_met(listener)
@@ -41,7 +41,7 @@ pub spec fn are_taken(steps: [Step], diagram: Diagram, audience: Audience) -> Bo
   }
 }
 
-pub fn expand(script: Script) -> List<Step> {
+pub fn expand(script: Script) -> List<PlannedStep> {
   claim if succeeds {
     every listener: [Int] {
       if script.allows(listener) {
@@ -66,7 +66,7 @@ pub fn expand(script: Script) -> List<Step> {
   if possible is :nobody { fail NoListeners {} }
 
   awaiting_words = lookahead.with_words_to_come(edit diagram, script.passages)
-  var steps = List<Step>(), drafts = Groups<Piece>()
+  var steps = List<PlannedStep>(), drafts = Groups<Piece>()
   drafts[[]] = possible
   prove every listener: [Int] {
     if script.allows(listener) {
@@ -104,7 +104,7 @@ pub fn expand(script: Script) -> List<Step> {
 spec fn is_on_track(
   diagram: Diagram,
   drafts: Groups<Piece>,
-  steps: [Step],
+  steps: [PlannedStep],
   script: Script,
   at: Int,
   listener: [Int],
@@ -120,7 +120,7 @@ spec fn is_on_track(
 fn play_early(
   edit diagram: Diagram,
   edit drafts: Groups<Piece>,
-  edit steps: List<Step>,
+  edit steps: List<PlannedStep>,
   at: Size,
   awaiting_words: Audience,
   possible: Audience,
@@ -160,7 +160,7 @@ fn play_early(
 fn read_passage(
   edit diagram: Diagram,
   edit drafts: Groups<Piece>,
-  edit steps: List<Step>,
+  edit steps: List<PlannedStep>,
   at: Size,
   audience: Audience,
   possible: Audience,
@@ -282,7 +282,7 @@ fn steps_at_cut(
   audience: Audience,
   possible: Audience,
   script: Script,
-) -> List<Step> {
+) -> List<PlannedStep> {
   proved require are_known(diagram, drafts), diagram.knows(audience), diagram.knows(possible)
   proved require are_parts_of(diagram, drafts, possible)
   claim diagram.extends(old diagram) and are_taken(result, old diagram, possible)
@@ -371,7 +371,7 @@ fn steps_for(
   batch: Size,
   possible: Audience,
   script: Script,
-) -> List<Step> {
+) -> List<PlannedStep> {
   proved require are_known(diagram, groups), diagram.knows(possible)
   proved require are_parts_of(diagram, groups, possible)
   claim diagram.extends(old diagram) and are_taken(result, old diagram, possible)
@@ -386,7 +386,7 @@ fn steps_for(
     }
   }
 
-  var steps = List<Step>()
+  var steps = List<PlannedStep>()
   for cues, group in groups {
     invariant are_taken(steps, old diagram, possible)
     invariant every listener: [Int] {
@@ -416,11 +416,11 @@ fn steps_for(
   steps
 }
 
-fn steps_when(when: Condition, cues: [Cue], batch: Size) -> List<Step> {
+fn steps_when(when: Condition, cues: [Cue], batch: Size) -> List<PlannedStep> {
   claim every step in result { step.when == when }
   claim every listener: [Int] {
     heard(result, listener) == if when.is_met(listener) { clips(cues) } else { [] }
   }
 
-  cues.map(cue => Step { when, cue, batch })
+  cues.map(cue => PlannedStep { when, cue, batch })
 }

@@ -8,11 +8,11 @@ data Export {
   choices: Map<Text, List<Text>>,
   never_when: List<RawJson>,
   recordings: List<Recording>,
-  steps: List<Step>,
+  steps: List<ExportedStep>,
 }
 
 data Recording { name: Text, words: Text, reused: Bool }
-data Step { when: RawJson, play: Text? = none, pause_ms: Int? = none }
+data ExportedStep { when: RawJson, play: Text? = none, pause_ms: Int? = none }
 data Chose { choice: Text, options: List<Text> }
 
 Export is Json { never_when as "never" }
@@ -26,11 +26,11 @@ pub fn to_json(program: Program) -> Text {
     recordings: list.needed.map((name, said) => {
       Recording { name, words: said.written(), reused: list.existing.has(name) }
     }),
-    steps: program.instructions.map(each => {
+    steps: program.steps.map(each => {
       when = test_for(each.when, program.choices)
       match each.action {
-        :play(name) => Step { when, play: name }
-        :pause(length) => Step { when, pause_ms: length.units }
+        :play(name) => ExportedStep { when, play: name }
+        :pause(length) => ExportedStep { when, pause_ms: length.units }
       }
     }),
   }

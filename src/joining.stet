@@ -11,19 +11,19 @@ import ./catalog { Catalog }
 import ./conditions { Condition }
 import ./describe
 import ./drafting { Cue }
-import ./expand { Step, are_taken, heard }
+import ./expand { PlannedStep, are_taken, heard }
 import ./groups { Groups, add, are_known, is_in, is_in_none, is_only_in, take_out }
 import ./meaning { Clip, in_one_go, is_joining, is_recorded, spaced }
 import ./phrase { Piece }
 import ./recordings { Recordings }
 import ./script { Script }
 import ./sounds { Sound, sounds_of }
-import ./spans { Turn }
+import ./spans { ResolvedStep }
 
 // What's the same for every step.
 data Context { possible: Audience, script: Script, catalog: Catalog }
 
-pub fn join(steps: [Step], script: Script, existing: Recordings) -> List<Step> {
+pub fn join(steps: [PlannedStep], script: Script, existing: Recordings) -> List<PlannedStep> {
   claim every listener: [Int] {
     if script.allows(listener) {
       is_joining(heard(result, listener), heard(steps, listener), existing)
@@ -38,10 +38,10 @@ pub fn join(steps: [Step], script: Script, existing: Recordings) -> List<Step> {
   var diagram = Diagram.new(script.order)
   possible = diagram.meeting(script.possible())
   context = Context { possible, script, catalog: Catalog.new(existing) }
-  turns = turns_for(edit diagram, steps, possible)
-  going_on = spans.choose(edit diagram, turns, context.catalog)
+  resolved = resolve(edit diagram, steps, possible)
+  going_on = spans.choose(edit diagram, resolved, context.catalog)
 
-  var joined = List<Step>(), runs = Groups<Piece>()
+  var joined = List<PlannedStep>(), runs = Groups<Piece>()
   runs[[]] = possible
   prove every listener: [Int] {
     if script.allows(listener) {
@@ -96,26 +96,26 @@ pub fn join(steps: [Step], script: Script, existing: Recordings) -> List<Step> {
   joined
 }
 
-fn turns_for(edit diagram: Diagram, steps: [Step], possible: Audience) -> List<Turn> {
+fn resolve(edit diagram: Diagram, steps: [PlannedStep], possible: Audience) -> List<ResolvedStep> {
   claim diagram.extends(old diagram)
 
-  var turns = List<Turn>()
+  var resolved = List<ResolvedStep>()
   for step in steps {
     audience = diagram.both(diagram.meeting(step.when), possible)
-    turns.push(Turn { audience, cue: step.cue, batch: step.batch })
+    resolved.push(ResolvedStep { audience, cue: step.cue, batch: step.batch })
   }
 
-  turns
+  resolved
 }
 
 // Adds the step's cue to its listeners' runs. Returns steps that play those that don't go on.
 fn take_step(
   edit diagram: Diagram,
   edit runs: Groups<Piece>,
-  step: Step,
+  step: PlannedStep,
   going_on: Audience,
   context: Context,
-) -> List<Step> {
+) -> List<PlannedStep> {
   proved require are_known(diagram, runs), diagram.knows(context.possible)
   claim diagram.extends(old diagram) and are_known(diagram, runs)
   claim are_taken(result, old diagram, context.possible)
@@ -157,7 +157,7 @@ fn take_step(
     }
   }
 
-  var steps = List<Step>()
+  var steps = List<PlannedStep>()
   for run, group in arrived {
     invariant diagram.extends(start) and diagram.extends(old diagram) and are_known(diagram, runs)
     invariant are_taken(steps, old diagram, context.possible)
@@ -195,10 +195,10 @@ fn extend_run(
   edit runs: Groups<Piece>,
   run: [Piece],
   group: Audience,
-  step: Step,
+  step: PlannedStep,
   going_on: Audience,
   context: Context,
-) -> List<Step> {
+) -> List<PlannedStep> {
   require diagram.knows(going_on)
   proved require are_known(diagram, runs), diagram.knows(context.possible), diagram.knows(group)
   proved require diagram.is_within(group, context.possible)
@@ -248,8 +248,8 @@ fn extend_run(
   spec member = diagram.member(ending)
   when = narrowed(edit diagram, step.when, ending, context)
   prove (old diagram).includes(context.possible, member) and when.is_met(member)
-  steps: List<Step> = [
-    Step { when, cue: whole_cue(run, step.cue, context.catalog), batch: step.batch },
+  steps: List<PlannedStep> = [
+    PlannedStep { when, cue: whole_cue(run, step.cue, context.catalog), batch: step.batch },
   ]
   spec clip = steps[0].cue.clip()
   prove is_move(sounds_of(run), step.cue.clip(), [clip], sounds_of([]), context.catalog.existing)

@@ -73,9 +73,9 @@ proof fn stays_partway(
 spec fn has_passed(
   diagram: Diagram,
   runs: Groups<Piece>,
-  more: [Step],
+  more: [PlannedStep],
   own: List<Piece>,
-  step: Step,
+  step: PlannedStep,
   existing: Recordings,
   listener: [Int],
 ) -> Bool {
@@ -99,9 +99,9 @@ proof fn keeps_up(
   earlier: Groups<Piece>,
   diagram: Diagram,
   runs: Groups<Piece>,
-  joined: [Step],
-  more: [Step],
-  steps: [Step],
+  joined: [PlannedStep],
+  more: [PlannedStep],
+  steps: [PlannedStep],
   at: Int,
   existing: Recordings,
   listener: [Int],

@@ -2,7 +2,7 @@
 
 import ./conditions { Choice, Condition }
 import ./drafting { Cue }
-import ./expand { Step }
+import ./expand { PlannedStep }
 import ./joining
 import ./meaning { Clip, is_joining, is_recorded }
 import ./phrase { Phrase, Seconds }
@@ -11,19 +11,19 @@ import ./script { Script }
 
 pub type Action = play(recording: Text) | pause(Seconds)
 
-pub data Instruction { when: Condition, action: Action }
+pub data Step { when: Condition, action: Action }
 
-// A player goes down the instructions once, and does those whose conditions hold. They say nothing
+// A player goes down the steps once, and does those whose conditions hold. They say nothing
 // about a listener who meets one of `impossible`.
 pub data Program {
   choices: List<Choice>,
   impossible: List<Condition>,
   recordings: RecordingList,
-  instructions: List<Instruction>,
+  steps: List<Step>,
 }
 
-pub spec fn actions_of(instructions: [Instruction], listener: [Int]) -> [Action] {
-  instructions.filter(each => each.when.is_met(listener)).map(each => each.action)
+pub spec fn actions_of(steps: [Step], listener: [Int]) -> [Action] {
+  steps.filter(each => each.when.is_met(listener)).map(each => each.action)
 }
 
 // Doing the actions with these recordings plays just these clips.
@@ -52,9 +52,9 @@ spec fn clip_of(action: Action, recordings: Recordings) -> Clip {
 }
 
 // Some listener whom the script allows is played this recording.
-pub spec fn is_played(name: Text, instructions: [Instruction], script: Script) -> Bool {
+pub spec fn is_played(name: Text, steps: [Step], script: Script) -> Bool {
   any listener: [Int] {
-    script.allows(listener) and actions_of(instructions, listener).has(:play(name))
+    script.allows(listener) and actions_of(steps, listener).has(:play(name))
   }
 }
 
@@ -65,26 +65,26 @@ spec fn makes(action: Action, recordings: Recordings, cue: Cue) -> Bool {
   }
 }
 
-// There is an instruction for each step, which makes its cue under its condition.
-spec fn follow(instructions: [Instruction], recordings: Recordings, steps: [Step]) -> Bool {
-  instructions.size == steps.size and every at, each in instructions {
-    each.when == steps[at].when and makes(each.action, recordings, steps[at].cue)
+// There is a step for each planned one, which makes its cue under its condition.
+spec fn follow(steps: [Step], recordings: Recordings, planned: [PlannedStep]) -> Bool {
+  steps.size == planned.size and every at, each in steps {
+    each.when == planned[at].when and makes(each.action, recordings, planned[at].cue)
   }
 }
 
 proof fn followers_sound_alike(
-  instructions: [Instruction],
-  recordings: Recordings,
   steps: [Step],
+  recordings: Recordings,
+  planned: [PlannedStep],
   listener: [Int],
 ) {
-  require follow(instructions, recordings, steps)
-  claim sound_like(actions_of(instructions, listener), recordings, expand.heard(steps, listener))
-  claim played(actions_of(instructions, listener), recordings) == expand.heard(steps, listener)
+  require follow(steps, recordings, planned)
+  claim sound_like(actions_of(steps, listener), recordings, expand.heard(planned, listener))
+  claim played(actions_of(steps, listener), recordings) == expand.heard(planned, listener)
 
-  if steps.size > 0 {
-    last = steps.size - 1
-    followers_sound_alike(instructions[..last], recordings, steps[..last], listener)
+  if planned.size > 0 {
+    last = planned.size - 1
+    followers_sound_alike(steps[..last], recordings, planned[..last], listener)
   }
 }
 
@@ -101,7 +101,7 @@ pub fn compile(
     every listener: [Int] {
       if script.allows(listener) {
         sound_like(
-          actions_of(result.instructions, listener),
+          actions_of(result.steps, listener),
           result.recordings.needed,
           meaning.scripted(script.passages, listener),
         )
@@ -114,7 +114,7 @@ pub fn compile(
     every listener: [Int] {
       if script.allows(listener) {
         is_joining(
-          played(actions_of(result.instructions, listener), result.recordings.needed),
+          played(actions_of(result.steps, listener), result.recordings.needed),
           meaning.scripted(script.passages, listener),
           result.recordings.existing,
         )
@@ -124,7 +124,7 @@ pub fn compile(
 
   // Nothing is listed that nobody is played.
   claim if succeeds {
-    every name, _ in result.recordings.needed { is_played(name, result.instructions, script) }
+    every name, _ in result.recordings.needed { is_played(name, result.steps, script) }
   }
 
   // A spoiled take is never reused: if it's listed, it's to be recorded.
@@ -155,44 +155,43 @@ pub fn compile(
     every listener: [Int] { not script.allows(listener) }
   }
 
-  var steps = expand.expand(script), recordings = RecordingList.new(takes, retakes)
-  if span { steps = joining.join(steps, script, recordings.existing) }
+  var planned = expand.expand(script), recordings = RecordingList.new(takes, retakes)
+  if span { planned = joining.join(planned, script, recordings.existing) }
   prove every listener: [Int] {
     if span and script.allows(listener) {
       is_joining(
-        expand.heard(steps, listener),
+        expand.heard(planned, listener),
         meaning.scripted(script.passages, listener),
         recordings.existing,
       )
     }
   }
 
-  prove every step in steps {
+  prove every step in planned {
     any listener: [Int] { script.allows(listener) and step.when.is_met(listener) }
   }
 
-  var instructions = List<Instruction>()
-  for at, step in steps {
-    invariant follow(instructions, recordings.needed, steps[..at])
-    invariant every name, _ in recordings.needed { is_played(name, instructions, script) }
+  var steps = List<Step>()
+  for at, step in planned {
+    invariant follow(steps, recordings.needed, planned[..at])
+    invariant every name, _ in recordings.needed { is_played(name, steps, script) }
 
     action: Action = match step.cue {
       :say(said) => :play(recordings.add(said))
       :pause(length) => :pause(length)
     }
 
-    instructions.push(Instruction { when: step.when, action })
+    steps.push(Step { when: step.when, action })
   }
 
   prove every listener: [Int] {
-    sound_like(actions_of(instructions, listener), recordings.needed, expand.heard(steps, listener))
-      and played(actions_of(instructions, listener), recordings.needed)
-        == expand.heard(steps, listener)
+    sound_like(actions_of(steps, listener), recordings.needed, expand.heard(planned, listener))
+      and played(actions_of(steps, listener), recordings.needed) == expand.heard(planned, listener)
   } by {
-    followers_sound_alike(instructions, recordings.needed, steps, listener)
+    followers_sound_alike(steps, recordings.needed, planned, listener)
   }
 
-  Program { choices: script.choices, impossible: script.impossible, recordings, instructions }
+  Program { choices: script.choices, impossible: script.impossible, recordings, steps }
 }
 
 // Each listener hears the same words, tones and pauses, whichever takes are spoiled.
@@ -205,13 +204,12 @@ pub proof fn retakes_change_no_sound(
 ) {
   require script.allows(listener)
   claim if compile(script, takes, span, retakes) returns compiled {
-    meaning.in_one_go(
-      played(actions_of(compiled.instructions, listener), compiled.recordings.needed)
-    ) == meaning.in_one_go(meaning.scripted(script.passages, listener))
+    meaning.in_one_go(played(actions_of(compiled.steps, listener), compiled.recordings.needed))
+      == meaning.in_one_go(meaning.scripted(script.passages, listener))
   }
 
   if compile(script, takes, span, retakes) returns compiled {
-    heard = played(actions_of(compiled.instructions, listener), compiled.recordings.needed)
+    heard = played(actions_of(compiled.steps, listener), compiled.recordings.needed)
     clips = meaning.scripted(script.passages, listener)
     if span {
       meaning.joining_sounds_the_same(heard, clips, compiled.recordings.existing)
@@ -233,21 +231,16 @@ pub proof fn span_costs_no_take(script: Script, takes: Recordings, retakes: Set<
     existing = spanned.recordings.existing
     prove every name, said in spanned.recordings.needed {
       every listener: [Int] {
-        if script.allows(listener) and actions_of(spanned.instructions, listener).has(:play(name)) {
+        if script.allows(listener) and actions_of(spanned.steps, listener).has(:play(name)) {
           is_recorded(said.sounds(), existing)
             or is_recorded(said.sounds(), plain.recordings.needed)
         }
       }
     } by {
-      heard = played(actions_of(spanned.instructions, listener), spanned.recordings.needed)
+      heard = played(actions_of(spanned.steps, listener), spanned.recordings.needed)
       clips = meaning.scripted(script.passages, listener)
       meaning.joining_needs_nothing_new(heard, clips, existing)
-      has_each_phrase(
-        actions_of(plain.instructions, listener),
-        plain.recordings.needed,
-        clips,
-        said,
-      )
+      has_each_phrase(actions_of(plain.steps, listener), plain.recordings.needed, clips, said)
     }
 
     prove every _, said in spanned.recordings.needed {
@@ -284,7 +277,7 @@ proof fn leaves_no_more(first: RecordingList, second: RecordingList, existing: R
 }
 
 pub fn Program.actions_for(self, listener: [Int]) -> List<Action> {
-  claim result == actions_of(@instructions, listener)
+  claim result == actions_of(@steps, listener)
 
-  @instructions.filter(each => each.when.holds(listener)).map(each => each.action)
+  @steps.filter(each => each.when.holds(listener)).map(each => each.action)
 }

@@ -35,14 +35,14 @@ test "the playback is the model's, and no recording is wasted" (seed: u64, earli
   expect list.needed.size == sample.phrases().size
 }
 
-test "how a script is typed changes no recording, name or instruction" (seed: u64, other: u64) {
+test "how a script is typed changes no recording, name or step" (seed: u64, other: u64) {
   sample = Sample.new(seed)
   if sample.listeners().is_empty() { return }
 
   first = compile(script.parse(sample.source()), Map())
   second = compile(script.parse(Sample { ..sample, layout_seed: other }.source()), Map())
   expect first.recordings.needed == second.recordings.needed
-  expect first.instructions == second.instructions
+  expect first.steps == second.steps
 }
 
 test "a letter is recorded once, even if a mark comes between it and its accent" {

@@ -35,7 +35,7 @@ fn playback_program(program: Program) -> Text {
 
   for rule in program.impossible { out.add("never {rule.written(program.choices)}\n") }
 
-  rows = program.instructions.map(each => {
+  rows = program.steps.map(each => {
     is_for_all = each.when == Condition.always()
     action_row(each.action, if is_for_all { "" } else { "if {each.when.written(program.choices)}" })
   })

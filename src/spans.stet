@@ -11,55 +11,55 @@ import ./drafting { Cue }
 import ./groups { take_out }
 import ./phrase { Piece }
 
-// A step, with the possible listeners who take it.
-pub data Turn { audience: Audience, cue: Cue, batch: Size }
+// A planned step, with the possible listeners who take it in place of its condition.
+pub data ResolvedStep { audience: Audience, cue: Cue, batch: Size }
 
 // Fewer plays of new recordings is better, and then fewer plays of any.
 data Cost { new_plays: Int = 0, plays: Int = 0 }
 
 Cost is Ordered
 
-// A way to start at some turn: play up to the turn at `end` in one go, and the rest in the best
-// way. That costs `extra` more than the best way to play just what's after the first turn.
+// A way to start at some step: play up to the step at `end` in one go, and the rest in the best
+// way. That costs `extra` more than the best way to play just what's after the first step.
 data Way { end: Int, extra: Cost }
 
 // Listeners, by their best way.
 type Ways = Map<Way, Audience>
 
-// For each turn, returns those of its audience whose recording goes on into their next turn.
-pub fn choose(edit diagram: Diagram, turns: [Turn], catalog: Catalog) -> List<Audience> {
+// For each step, returns those of its audience whose recording goes on into their next step.
+pub fn choose(edit diagram: Diagram, steps: [ResolvedStep], catalog: Catalog) -> List<Audience> {
   claim diagram.extends(old diagram)
 
-  var best = List.filled(turns.size, Ways())
-  for start in reverse 0..turns.size {
-    best[start] = best_ways(edit diagram, turns, start, best, catalog)
+  var best = List.filled(steps.size, Ways())
+  for start in reverse 0..steps.size {
+    best[start] = best_ways(edit diagram, steps, start, best, catalog)
   }
 
-  var going_on = List<Audience>(), ending = List.filled(turns.size, Audience.nobody)
+  var going_on = List<Audience>(), ending = List.filled(steps.size, Audience.nobody)
   var midway = Audience.nobody
-  for at, turn in turns {
+  for at, step in steps {
     for way, group in best[at] {
       ending[way.end] = diagram.either(ending[way.end], diagram.without(group, midway))
     }
 
-    going_on.push(diagram.without(turn.audience, ending[at]))
-    midway = diagram.either(diagram.without(midway, turn.audience), going_on[at])
+    going_on.push(diagram.without(step.audience, ending[at]))
+    midway = diagram.either(diagram.without(midway, step.audience), going_on[at])
   }
 
   going_on
 }
 
-// `later` has the best ways for the turns after `start`.
+// `later` has the best ways for the steps after `start`.
 fn best_ways(
   edit diagram: Diagram,
-  turns: [Turn],
+  steps: [ResolvedStep],
   start: Int,
   later: [Ways],
   catalog: Catalog,
 ) -> Ways {
   claim diagram.extends(old diagram)
 
-  first = turns[start]
+  first = steps[start]
   var best = Ways()
   best[Way { end: start, extra: cost_alone(first.cue, catalog) }] = first.audience
   :say(said) = first.cue else return best
@@ -72,16 +72,16 @@ fn best_ways(
 
   // The phrase's other variations come next. They're for other listeners, and can be thousands.
   after = start
-    + turns[start..].partition_point(turn => turn.batch == first.batch and turn.cue is :say(_))
-  for end in after..turns.size {
+    + steps[start..].partition_point(step => step.batch == first.batch and step.cue is :say(_))
+  for end in after..steps.size {
     if runs.is_empty() { break }
-    for (draft, so_far), group in take_out(edit diagram, edit runs, turns[end].audience) {
-      longer = drafting.across_cut(draft, turns[end].cue)
+    for (draft, so_far), group in take_out(edit diagram, edit runs, steps[end].audience) {
+      longer = drafting.across_cut(draft, steps[end].cue)
       is_whole = catalog.find(longer) is not none
       is_start = catalog.goes_on_from(longer)
       if not (is_whole or is_start) { continue }
 
-      // Covering this turn too saves what it would have added.
+      // Covering this step too saves what it would have added.
       for saved, savers in later[end] {
         reached = diagram.both(group, savers)
         extra = so_far.minus(saved.extra)

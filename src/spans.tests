@@ -8,11 +8,12 @@ import ./typist
 // The numbers of phrases that each recording covers, in a script with no choices or pauses.
 fn run_sizes(text: Str, recordings: [Str]) -> List<Int> {
   var diagram = Diagram.new()
-  steps = expand.expand(script.parse("script\n{text}"))
-  turns = steps.map(step => Turn { audience: :everybody, cue: step.cue, batch: step.batch })
+  planned = expand.expand(script.parse("script\n{text}"))
+  steps =
+    planned.map(step => ResolvedStep { audience: :everybody, cue: step.cue, batch: step.batch })
   catalog = Catalog.new(recorded.parse(recordings.map(words => "{words}: {words}").join("\n")))
   var sizes = List<Int>(), size = 0
-  for going_on in choose(edit diagram, turns, catalog) {
+  for going_on in choose(edit diagram, steps, catalog) {
     size += 1
     if going_on is :nobody { sizes.push(replace(edit size, 0)) }
   }
@@ -43,14 +44,18 @@ test "each listener gets the runs that the model finds by trying every way" (see
   studio = draw.spanning_studio(seed, sample)
   catalog = Catalog.new(recorded.parse(typist.recorded_file(sample, studio)))
   var diagram = Diagram.new()
-  turns = expand.expand(script.parse(sample.source()))
-    .map(step => Turn { audience: diagram.meeting(step.when), cue: step.cue, batch: step.batch })
-  going_on = choose(edit diagram, turns, catalog)
+  steps = expand.expand(script.parse(sample.source())).map(step => ResolvedStep {
+    audience: diagram.meeting(step.when),
+    cue: step.cue,
+    batch: step.batch,
+  })
+
+  going_on = choose(edit diagram, steps, catalog)
   for listener in sample.listeners() {
     var heard = List<List<Sound>>(), run = List<Sound>()
-    for at, turn in turns {
-      if not diagram.has(turn.audience, listener) { continue }
-      match turn.cue {
+    for at, step in steps {
+      if not diagram.has(step.audience, listener) { continue }
+      match step.cue {
         :say(said) => run.append(model.sounds_of(said))
         :pause(length) => run.push(:pause(length))
       }
