@@ -9,9 +9,9 @@ import ./expand
 import ./export
 import ./program { Program }
 import ./recorded
-import ./recordings { Recordings }
+import ./recordings { RecordingList, Recordings }
 import ./report
-import ./script
+import ./script { Script }
 import ./warnings
 
 // Turns a branching spoken script into a recording list and a playback program.
@@ -53,55 +53,67 @@ fn read_file<T: Owned>(file: cli.File, parse: fn(Str) -> T fails scan.ParseError
   }
 }
 
-fn compile(file: cli.File, options: Options) -> Program {
-  parsed = read_file(file, text => script.parse(text))
-  takes = if options.recorded is some(list) {
-    read_file(list, text => recorded.parse(text))
-  } else {
-    Recordings()
-  }
+fn read_takes(list: cli.File?) -> Recordings {
+  file = list else return Recordings()
+  read_file(file, text => recorded.parse(text))
+}
 
-  retakes = Set.of(options.retakes.map(name => name.text()))
+// Fails at the first name that isn't a take's.
+fn known_retakes(names: [cli.AnyText], takes: Recordings) -> Set<Text> {
+  retakes = Set.of(names.map(name => name.text()))
   for name in retakes {
     if not takes.has(name) { fail UnknownTake { name } }
   }
 
-  compiled = program.compile(parsed, takes, options.span, retakes) catch expand.NoListeners(_) {
-    fail Mistake { message: "{file}: the \"never\" lines rule out every listener" }
-  }
+  retakes
+}
 
+fn warn_of_script(file: cli.File, parsed: Script, list: RecordingList) {
   for at in warnings.unheard(parsed) {
     io.print_error("{file}:{at.line}:{at.column}: warning: no listener can come to this")
   }
 
-  for name, said in warnings.wordless(compiled.recordings.to_record()) {
+  for name, said in warnings.wordless(list.to_record()) {
     io.print_error("{file}: warning: {name} is just \"{said.plain()}\". Is a cut misplaced?")
   }
+}
 
-  if options.recorded is some(list) {
-    for name in warnings.unlisted(retakes, compiled.recordings) {
-      io.print_error(
-        "{list}: warning: {name} isn't in the recording list and won't be recorded again, "
-          + "so delete its line"
-      )
-    }
+fn warn_of_retakes(file: cli.File, retakes: Set<Text>, list: RecordingList) {
+  for name in warnings.unlisted(retakes, list) {
+    io.print_error(
+      "{file}: warning: {name} isn't in the recording list and won't be recorded again, "
+        + "so delete its line"
+    )
   }
+}
 
-  compiled
+fn Command.output(self, compiled: Program) -> Text {
+  match self {
+    :compile(_, format) => if format.json {
+      export.to_json(compiled)
+    } else {
+      report.full(compiled)
+    }
+    :todo(_) => recorded.written(compiled.recordings.to_record())
+    :play(_, given) => report.playback(compiled, answers.listener_for(compiled, given))
+  }
 }
 
 fn run(options: Options) -> Text {
-  match options.command {
-    :compile(file, format) => {
-      compiled = compile(file, options)
-      if format.json { export.to_json(compiled) } else { report.full(compiled) }
-    }
-    :todo(file) => recorded.written(compile(file, options).recordings.to_record())
-    :play(file, given) => {
-      compiled = compile(file, options)
-      report.playback(compiled, answers.listener_for(compiled, given))
-    }
+  file = match options.command {
+    :compile(named, _) | :todo(named) | :play(named, _) => named
   }
+
+  parsed = read_file(file, text => script.parse(text))
+  takes = read_takes(options.recorded)
+  retakes = known_retakes(options.retakes, takes)
+  compiled = program.compile(parsed, takes, options.span, retakes) catch expand.NoListeners(_) {
+    fail Mistake { message: "{file}: the \"never\" lines rule out every listener" }
+  }
+
+  warn_of_script(file, parsed, compiled.recordings)
+  if options.recorded is some(list) { warn_of_retakes(list, retakes, compiled.recordings) }
+  options.command.output(compiled)
 }
 
 fn main() -> u8 {
