@@ -4,32 +4,25 @@ import scan { Scanner }
 import unicode
 
 // Returns the text without comments, with the same line numbers, and with LF for each line break.
-// Fails if a line that's left begins with `#`.
+// Fails at a line that begins with `#` and isn't a comment.
 pub fn clean(file: Str) -> Text {
-  text = unicode.split_where(file.replace("\r\n", "\n"), is_line_break).map(clean_line).join("\n")
-  var input = scan.new(text)
-  while not input.is_at_end() {
-    skip_blanks(edit input)
-    if input.peek_byte() == '#' {
-      fail input.error(`a comment needs a space after its #. To say this mark, write \#`)
-    }
+  var text = ""
+  for at, typed in unicode.split_where(file.replace("\r\n", "\n"), is_line_break) {
+    if at > 0 { text.push('\n') }
 
-    _ = input.eat_chars_while(char => char != '\n')
-    _ = input.eat("\n")
+    line = typed.trim_prefix("\u{feff}")  // Files that were joined each bring a byte-order mark.
+    (indent, rest) = unicode.split_prefix_where(line, is_blank)
+    (marks, after) = unicode.split_prefix_where(rest, char => char == '#')
+    if marks.is_empty() {
+      text.add(unicode.split_suffix_where(line, is_blank).0)
+    } else if scan.new(after).peek() is some(next) and not is_blank(next) {
+      text.add(indent)
+      advice = `a comment needs a space after its #. To say this mark, write \#`
+      fail scan.new(text).error_at(text.size, advice)
+    }
   }
 
   text
-}
-
-fn clean_line(typed: Str) -> Str {
-  line = typed.trim_prefix("\u{feff}")  // Files that were joined each bring a byte-order mark.
-  if is_comment(line) { return "" }
-  unicode.split_suffix_where(line, is_blank).0
-}
-
-fn is_comment(line: Str) -> Bool {
-  (marks, rest) = unicode.split_prefix_where(unicode.trim(line), char => char == '#')
-  not marks.is_empty() and (scan.new(rest).peek() is not some(next) or is_blank(next))
 }
 
 // These are all of Unicode's, since text is often pasted from a word processor.
