@@ -11,6 +11,10 @@ data Test { choice: Int, options: List<Int> }
 // those of `wanted` whom no group has let through yet.
 type Cover { wanted: Audience, unwanted: Audience, left: Audience, groups: List<List<Test>> = [] }
 
+// Listing who is in can take exponentially more groups than listing who is out, as it does for the
+// last of many `else if` branches, and so can the reverse. So a search works on both in turn.
+type Search { included: Cover, excluded: Cover }
+
 // A search that needs more groups than this may need exponentially many.
 const few_groups = 20
 
@@ -31,7 +35,7 @@ pub fn condition_for(
 
   inside = diagram.both(audience, possible)
   outside = diagram.without(possible, audience)
-  found = search(edit diagram, inside, outside, choices, few_groups)
+  found = short_condition(edit diagram, inside, outside, choices)
     else building_on(edit diagram, passages, inside, outside, choices)
 
   // The search isn't proved, so its answer is checked.
@@ -40,6 +44,22 @@ pub fn condition_for(
   }
 
   found
+}
+
+fn short_condition(
+  edit diagram: Diagram,
+  inside: Audience,
+  outside: Audience,
+  choices: [Choice],
+) -> Condition? {
+  claim diagram.extends(old diagram)
+
+  var search = Search(inside, outside)
+  for _ in 0..few_groups {
+    if search.grow(edit diagram, choices) is some(found) { return found }
+  }
+
+  none
 }
 
 // Begins with the conditions of passages that all of `inside` come to, and searches for the rest.
@@ -61,9 +81,12 @@ fn building_on(
     left = fewer
   }
 
-  rest = search(edit diagram, inside, left, choices, none) else panic("it has no limit")
-  add_parts(edit parts, rest)
-  Condition.all(parts.keys())
+  var search = Search(inside, left)
+  loop {
+    rest = search.grow(edit diagram, choices) else continue
+    add_parts(edit parts, rest)
+    return Condition.all(parts.keys())
+  }
 }
 
 fn add_parts(edit parts: Set<Condition>, condition: Condition) {
@@ -74,33 +97,30 @@ fn add_parts(edit parts: Set<Condition>, condition: Condition) {
   }
 }
 
-// Returns none if it would take more than `max_groups`.
-fn search(
-  edit diagram: Diagram,
-  inside: Audience,
-  outside: Audience,
-  choices: [Choice],
-  max_groups: Int?,
-) -> Condition? {
+fn Search.new(inside: Audience, outside: Audience) -> Search {
+  Search {
+    included: Cover { wanted: inside, unwanted: outside, left: inside },
+    excluded: Cover { wanted: outside, unwanted: inside, left: outside },
+  }
+}
+
+// Adds a group to each cover, and returns the condition once either is complete.
+fn Search.grow(edit self, edit diagram: Diagram, choices: [Choice]) -> Condition? {
   claim diagram.extends(old diagram)
 
-  // Listing who is in can take exponentially more groups than listing who is out, as it does for
-  // the last of many `else if` branches, and so can the reverse. So the two take turns.
-  var included = Cover { wanted: inside, unwanted: outside, left: inside }
-  var excluded = Cover { wanted: outside, unwanted: inside, left: outside }
-  while included.grow(edit diagram, choices) {
-    if not excluded.grow(edit diagram, choices) {
-      return Condition.all(excluded.groups.map(group => {
-        Condition.any(group.map(test => test.opposite(choices).condition(choices)))
-      }))
-    }
-
-    if included.groups.size == max_groups { return none }
+  if not @included.grow(edit diagram, choices) {
+    return Condition.any(@included.groups.map(group => {
+      Condition.all(group.map(test => test.condition(choices)))
+    }))
   }
 
-  Condition.any(included.groups.map(group => {
-    Condition.all(group.map(test => test.condition(choices)))
-  }))
+  if not @excluded.grow(edit diagram, choices) {
+    return Condition.all(@excluded.groups.map(group => {
+      Condition.any(group.map(test => test.opposite(choices).condition(choices)))
+    }))
+  }
+
+  none
 }
 
 // Adds a group if one is needed, and returns whether more are needed after that.
