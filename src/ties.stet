@@ -16,6 +16,9 @@ const max_tie_size = 8
 // This many forks take no time worth saving.
 const few_forks = 2_000
 
+// Another order has to take this many times fewer forks than the declared one to be used.
+const min_saving = 4
+
 // The declared order may suit `--span` or the phrases in ways that the conditions don't show. So
 // it's kept unless the other takes far fewer forks. They're tried in turn under a growing limit,
 // since one of them might never finish.
@@ -30,7 +33,7 @@ pub fn order_for(conditions: [Condition]) -> Order {
 
   var limit = few_forks
   loop {
-    if fits(long, Order.of(moved), limit / 4) { return Order.of(moved) }
+    if fits(long, Order.of(moved), limit / min_saving) { return Order.of(moved) }
     limit *= 2
     if fits(long, Order.declared(), limit) { return Order.declared() }
   }
