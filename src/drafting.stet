@@ -63,15 +63,14 @@ pub spec fn scripted_part(draft: [Piece], part: Part) -> [Clip] {
   }
 }
 
-// Returns none if the draft has no words to say.
-pub fn cues_in(draft: [Piece], part: Part) -> List<Cue>? {
-  claim clips(result else []) == scripted_part(draft, part)
+pub fn cues_in(draft: [Piece], part: Part) -> List<Cue> {
+  claim clips(result) == scripted_part(draft, part)
 
   stretch = Stretch.of(draft)
   proof splits_at_its_words(sounds_of(draft), stretch)
   match part {
     :opening => stretch.before.map(length => :pause(length))
-    :words => [:say(try stretch.phrase)]
+    :words => if stretch.phrase is some(said) { [:say(said)] } else { [] }
     :closing => stretch.after.map(length => :pause(length))
   }
 }

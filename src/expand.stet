@@ -304,7 +304,12 @@ fn steps_at_cut(
     + steps_for(edit diagram, closing, batch, possible, script)
 }
 
-spec fn part_of(draft: List<Piece>, part: Part) -> [Cue] { cues_in(draft, part) else [] }
+// The listener is in just one group, whose cues play these clips.
+spec fn is_cued(diagram: Diagram, groups: Groups<Cue>, played: [Clip], listener: [Int]) -> Bool {
+  any cues: List<Cue> {
+    is_only_in(diagram, groups, cues, listener) and clips(cues) == played
+  }
+}
 
 // Sorts those in `audience` by one part of their drafts.
 fn regroup(
@@ -325,8 +330,7 @@ fn regroup(
     every draft: List<Piece> {
       if is_only_in(old diagram, drafts, draft, listener) {
         if (old diagram).includes(audience, listener) {
-          is_only_in(diagram, result, part_of(draft, part), listener)
-            and clips(part_of(draft, part)) == scripted_part(draft, part)
+          is_cued(diagram, result, scripted_part(draft, part), listener)
         } else {
           is_in_none(diagram, result, listener)
         }
@@ -347,8 +351,7 @@ fn regroup(
       every own: List<Piece> {
         if is_only_in(old diagram, drafts, own, listener) {
           if (old diagram).includes(audience, listener) and not _rest.has(own) {
-            is_only_in(diagram, sorted, part_of(own, part), listener)
-              and clips(part_of(own, part)) == scripted_part(own, part)
+            is_cued(diagram, sorted, scripted_part(own, part), listener)
           } else {
             is_in_none(diagram, sorted, listener)
           }
@@ -358,7 +361,7 @@ fn regroup(
 
     reached = diagram.both(group, audience)
     if reached is not :nobody {
-      add(edit diagram, edit sorted, cues_in(draft, part) else [], reached)
+      add(edit diagram, edit sorted, cues_in(draft, part), reached)
     }
   }
 
