@@ -1,11 +1,15 @@
 // Builds up a draft, which is the pieces that a listener has come to since their last cut, and
 // turns it into cues.
 
+import ./groups { Groups }
 import ./meaning { Clip, followed_by, one_by_one, spaced }
 import ./phrase { Phrase, Piece, Seconds, Stretch }
 import ./sounds { Sound, silences, sounds_of }
 
 pub type Cue = say(Phrase) | pause(Seconds)
+
+// Listeners, by their drafts.
+pub type Drafts = Groups<List<Piece>>
 
 // A draft is played as its opening pauses, its phrase if it has one, and its closing pauses.
 pub type Part = opening | words | closing

@@ -8,7 +8,7 @@
 import ./audiences { Audience, Diagram }
 import ./conditions { Condition }
 import ./describe
-import ./drafting { Cue, Part, clips, cues_in, scripted_part }
+import ./drafting { Cue, Drafts, Part, clips, cues_in, scripted_part }
 import ./groups { Groups, add, are_known, are_parts_of, is_in, is_in_none, is_only_in }
 import ./lookahead { still_to_play }
 import ./markup { Passage }
@@ -66,7 +66,7 @@ pub fn expand(script: Script) -> List<PlannedStep> {
   if possible is :nobody { fail NoListeners {} }
 
   awaiting_words = lookahead.with_words_to_come(edit diagram, script.passages)
-  var steps = List<PlannedStep>(), drafts = Groups<Piece>()
+  var steps = List<PlannedStep>(), drafts = Drafts()
   drafts[[]] = possible
   prove every listener: [Int] {
     if script.allows(listener) {
@@ -103,7 +103,7 @@ pub fn expand(script: Script) -> List<PlannedStep> {
 // The steps so far, the listener's draft and the passages from `at` on make up their whole script.
 spec fn is_on_track(
   diagram: Diagram,
-  drafts: Groups<Piece>,
+  drafts: Drafts,
   steps: [PlannedStep],
   script: Script,
   at: Int,
@@ -119,7 +119,7 @@ spec fn is_on_track(
 // Plays the drafts that needn't wait, as if there were a cut for them before the passage at `at`.
 fn play_early(
   edit diagram: Diagram,
-  edit drafts: Groups<Piece>,
+  edit drafts: Drafts,
   edit steps: List<PlannedStep>,
   at: Size,
   awaiting_words: Audience,
@@ -159,7 +159,7 @@ fn play_early(
 // Brings `audience` to the passage at `at`, and plays their drafts if it's a cut.
 fn read_passage(
   edit diagram: Diagram,
-  edit drafts: Groups<Piece>,
+  edit drafts: Drafts,
   edit steps: List<PlannedStep>,
   at: Size,
   audience: Audience,
@@ -190,13 +190,18 @@ fn read_passage(
   drafts = advance(edit diagram, drafts, audience, passage)
 }
 
+// This takes a proof's list, which may be too long to be a key.
+spec fn has_draft(diagram: Diagram, drafts: Drafts, draft: [Piece], listener: [Int]) -> Bool {
+  any key: List<Piece> { key == draft and is_only_in(diagram, drafts, key, listener) }
+}
+
 // Returns the drafts as they are once `audience` has come to the passage.
 fn advance(
   edit diagram: Diagram,
-  take drafts: Groups<Piece>,
+  take drafts: Drafts,
   audience: Audience,
   passage: Passage,
-) -> Groups<Piece> {
+) -> Drafts {
   proved require are_known(diagram, drafts), diagram.knows(audience)
   claim diagram.extends(old diagram) and are_known(diagram, result)
   claim every whole: Audience {
@@ -209,7 +214,7 @@ fn advance(
     every draft: List<Piece> {
       if is_only_in(old diagram, old drafts, draft, listener) {
         if (old diagram).includes(audience, listener) {
-          is_only_in(diagram, result, after_reading(draft, passage), listener)
+          has_draft(diagram, result, after_reading(draft, passage), listener)
         } else {
           is_only_in(diagram, result, draft, listener)
         }
@@ -217,7 +222,7 @@ fn advance(
     }
   }
 
-  var next = Groups<Piece>()
+  var next = Drafts()
   for at, (draft, group) in drafts.into_list() {
     invariant diagram.extends(old diagram) and are_known(diagram, next)
 
@@ -234,7 +239,7 @@ fn advance(
           if not ((old drafts).position(own) is some(i) and i < at) {
             is_in_none(diagram, next, listener)
           } else if (old diagram).includes(audience, listener) {
-            is_only_in(diagram, next, after_reading(own, passage), listener)
+            has_draft(diagram, next, after_reading(own, passage), listener)
           } else {
             is_only_in(diagram, next, own, listener)
           }
@@ -252,16 +257,49 @@ fn advance(
       }
     }
 
-    reached = diagram.both(group, audience)
-    if reached is :nobody {
-      add(edit diagram, edit next, draft, group)
-    } else {
-      add(edit diagram, edit next, draft_after(draft, passage), reached)
-      add(edit diagram, edit next, draft, diagram.without(group, audience))
-    }
+    advance_group(edit diagram, edit next, draft, group, audience, passage)
   }
 
   next
+}
+
+// Puts the group among `next`, with a new draft for those of it who are in `audience`.
+fn advance_group(
+  edit diagram: Diagram,
+  edit next: Drafts,
+  take draft: List<Piece>,
+  group: Audience,
+  audience: Audience,
+  passage: Passage,
+) {
+  proved require are_known(diagram, next), diagram.knows(group), diagram.knows(audience)
+  claim diagram.extends(old diagram) and are_known(diagram, next)
+  claim every whole: Audience {
+    if (old diagram).knows(whole)
+        and are_parts_of(old diagram, old next, whole)
+        and (old diagram).is_within(group, whole) {
+      are_parts_of(diagram, next, whole)
+    }
+  }
+
+  claim every listener: [Int] {
+    if not (old diagram).includes(group, listener) {
+      every key: List<Piece> {
+        is_in(diagram, next, key, listener) == is_in(old diagram, old next, key, listener)
+      }
+    } else if is_in_none(old diagram, old next, listener) {
+      if (old diagram).includes(audience, listener) {
+        has_draft(diagram, next, after_reading(old draft, passage), listener)
+      } else {
+        is_only_in(diagram, next, old draft, listener)
+      }
+    }
+  }
+
+  reached = diagram.both(group, audience)
+  if reached is :nobody { return add(edit diagram, edit next, draft, group) }
+  add(edit diagram, edit next, draft_after(draft, passage), reached)
+  add(edit diagram, edit next, draft, diagram.without(group, audience))
 }
 
 fn draft_after(draft: [Piece], passage: Passage) -> List<Piece> {
@@ -277,7 +315,7 @@ fn draft_after(draft: [Piece], passage: Passage) -> List<Piece> {
 // closing pauses are grouped separately, so that a pause before many phrases is a single step.
 fn steps_at_cut(
   edit diagram: Diagram,
-  drafts: Groups<Piece>,
+  drafts: Drafts,
   batch: Size,
   audience: Audience,
   possible: Audience,
@@ -305,7 +343,12 @@ fn steps_at_cut(
 }
 
 // The listener is in just one group, whose cues play these clips.
-spec fn is_cued(diagram: Diagram, groups: Groups<Cue>, played: [Clip], listener: [Int]) -> Bool {
+spec fn is_cued(
+  diagram: Diagram,
+  groups: Groups<List<Cue>>,
+  played: [Clip],
+  listener: [Int],
+) -> Bool {
   any cues: List<Cue> {
     is_only_in(diagram, groups, cues, listener) and clips(cues) == played
   }
@@ -314,10 +357,10 @@ spec fn is_cued(diagram: Diagram, groups: Groups<Cue>, played: [Clip], listener:
 // Sorts those in `audience` by one part of their drafts.
 fn regroup(
   edit diagram: Diagram,
-  drafts: Groups<Piece>,
+  drafts: Drafts,
   audience: Audience,
   part: Part,
-) -> Groups<Cue> {
+) -> Groups<List<Cue>> {
   proved require are_known(diagram, drafts), diagram.knows(audience)
   claim diagram.extends(old diagram) and are_known(diagram, result)
   claim every whole: Audience {
@@ -338,7 +381,7 @@ fn regroup(
     }
   }
 
-  var sorted = Groups<Cue>()
+  var sorted = Groups<List<Cue>>()
   for draft, group in drafts {
     invariant diagram.extends(old diagram) and are_known(diagram, sorted)
     invariant every whole: Audience {
@@ -370,7 +413,7 @@ fn regroup(
 
 fn steps_for(
   edit diagram: Diagram,
-  groups: Groups<Cue>,
+  groups: Groups<List<Cue>>,
   batch: Size,
   possible: Audience,
   script: Script,

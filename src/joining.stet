@@ -20,6 +20,9 @@ import ./script { Script }
 import ./sounds { Sound, sounds_of }
 import ./spans { ResolvedStep }
 
+// Listeners, by their runs.
+type Runs = Groups<List<Piece>>
+
 // What's the same for every step.
 data Context { possible: Audience, script: Script, catalog: Catalog }
 
@@ -41,7 +44,7 @@ pub fn join(steps: [PlannedStep], script: Script, existing: Recordings) -> List<
   resolved = resolve(edit diagram, steps, possible)
   going_on = spans.choose(edit diagram, resolved, context.catalog)
 
-  var joined = List<PlannedStep>(), runs = Groups<Piece>()
+  var joined = List<PlannedStep>(), runs = Runs()
   runs[[]] = possible
   prove every listener: [Int] {
     if script.allows(listener) {
@@ -111,7 +114,7 @@ fn resolve(edit diagram: Diagram, steps: [PlannedStep], possible: Audience) -> L
 // Adds the step's cue to its listeners' runs. Returns steps that play those that don't go on.
 fn take_step(
   edit diagram: Diagram,
-  edit runs: Groups<Piece>,
+  edit runs: Runs,
   step: PlannedStep,
   going_on: Audience,
   context: Context,
@@ -129,32 +132,11 @@ fn take_step(
   }
 
   audience = diagram.both(diagram.meeting(step.when), context.possible)
-  prove every listener: [Int] {
-    every own: List<Piece> {
-      if is_only_in(old diagram, runs, own, listener) {
-        groups.is_just_in(diagram, runs, own, listener)
-      }
-    }
-  }
-
   arrived = take_out(edit diagram, edit runs, audience)
   spec start = diagram
   prove every listener: [Int] {
     start.includes(audience, listener)
       == (step.when.is_met(listener) and start.includes(context.possible, listener))
-  }
-
-  prove every listener: [Int] {
-    every own: List<Piece> {
-      if (old diagram).includes(context.possible, listener)
-          and is_only_in(old diagram, old runs, own, listener) {
-        if step.when.is_met(listener) {
-          is_only_in(start, arrived, own, listener)
-        } else {
-          is_in_none(start, arrived, listener)
-        }
-      }
-    }
   }
 
   var steps = List<PlannedStep>()
@@ -192,7 +174,7 @@ fn take_step(
 // Takes the step for the group that has this run, and puts the group back among `runs`.
 fn extend_run(
   edit diagram: Diagram,
-  edit runs: Groups<Piece>,
+  edit runs: Runs,
   run: [Piece],
   group: Audience,
   step: PlannedStep,

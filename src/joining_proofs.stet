@@ -12,7 +12,7 @@ spec fn is_partway(played: [Clip], run: [Sound], clips: [Clip], existing: Record
 
 spec fn has_heard(
   diagram: Diagram,
-  runs: Groups<Piece>,
+  runs: Runs,
   played: [Clip],
   clips: [Clip],
   existing: Recordings,
@@ -26,7 +26,7 @@ spec fn has_heard(
 // The clip has been added to the listener's earlier run, which has then been kept or played.
 spec fn has_taken(
   diagram: Diagram,
-  runs: Groups<Piece>,
+  runs: Runs,
   played: [Clip],
   earlier: [Sound],
   clip: [Sound],
@@ -72,7 +72,7 @@ proof fn stays_partway(
 // The listener had the run `own` before the step, and is played `more` for it.
 spec fn has_passed(
   diagram: Diagram,
-  runs: Groups<Piece>,
+  runs: Runs,
   more: [PlannedStep],
   own: List<Piece>,
   step: PlannedStep,
@@ -96,9 +96,9 @@ spec fn has_passed(
 
 proof fn keeps_up(
   before: Diagram,
-  earlier: Groups<Piece>,
+  earlier: Runs,
   diagram: Diagram,
-  runs: Groups<Piece>,
+  runs: Runs,
   joined: [PlannedStep],
   more: [PlannedStep],
   steps: [PlannedStep],

@@ -7,7 +7,8 @@
 part lookahead_proofs
 
 import ./audiences { Audience, Diagram }
-import ./groups { Groups, are_known, is_only_in }
+import ./drafting { Drafts }
+import ./groups { are_known, is_only_in }
 import ./markup { Passage }
 import ./meaning { Clip, after_reading, clips_of, followed_by }
 import ./phrase { Piece, has_no_text, has_text }
@@ -47,7 +48,7 @@ pub fn with_words_to_come(edit diagram: Diagram, passages: [Passage]) -> List<Au
 
 // The listeners of the drafts that needn't wait. A draft is taken whole or not at all, since
 // splitting it would make its steps' conditions longer.
-pub fn ready(edit diagram: Diagram, drafts: Groups<Piece>, awaiting_words: Audience) -> Audience {
+pub fn ready(edit diagram: Diagram, drafts: Drafts, awaiting_words: Audience) -> Audience {
   proved require are_known(diagram, drafts), diagram.knows(awaiting_words)
   claim diagram.extends(old diagram) and diagram.knows(result)
   claim every listener: [Int] {

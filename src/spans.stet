@@ -8,7 +8,7 @@
 import ./audiences { Audience, Diagram }
 import ./catalog { Catalog }
 import ./drafting { Cue }
-import ./groups { take_out }
+import ./groups { Groups, add, take_out }
 import ./phrase { Piece }
 
 // A planned step, with the possible listeners who take it in place of its condition.
@@ -24,7 +24,7 @@ Cost is Ordered
 data Way { end: Int, extra: Cost }
 
 // Listeners, by their best way.
-type Ways = Map<Way, Audience>
+type Ways = Groups<Way>
 
 // For each step, returns those of its audience whose recording goes on into their next step.
 pub fn choose(edit diagram: Diagram, steps: [ResolvedStep], catalog: Catalog) -> List<Audience> {
@@ -67,7 +67,7 @@ fn best_ways(
 
   // Those whose run is the start of a recording, by that run and by its extra cost were it a whole
   // one.
-  var runs = Map<(List<Piece>, Cost), Audience>()
+  var runs = Groups<(List<Piece>, Cost)>()
   runs[(said.pieces, Cost { plays: 1 })] = first.audience
 
   // The phrase's other variations come next. They're for other listeners, and can be thousands.
@@ -115,18 +115,4 @@ fn offer(edit diagram: Diagram, edit best: Ways, way: Way, audience: Audience) {
 
   _ = take_out(edit diagram, edit best, takers)
   add(edit diagram, edit best, way, takers)
-}
-
-// Like `groups.add`, for keys that aren't lists.
-fn add<K: Key + Copy>(
-  edit diagram: Diagram,
-  edit groups: Map<K, Audience>,
-  take key: K,
-  audience: Audience,
-) {
-  claim diagram.extends(old diagram)
-
-  if audience is :nobody { return }
-  edit group = groups.get_or_insert(key, :nobody)
-  group = diagram.either(group, audience)
 }
