@@ -4,6 +4,9 @@ import ./audiences { Audience, Diagram }
 import ./conditions { Choice, Condition }
 import ./markup { Passage }
 
+// What a script's conditions are made from. It's the same for each of them.
+pub data Context { possible: Audience, choices: [Choice], passages: [Passage] }
+
 // The listener chose one of `options`.
 data Test { choice: Int, options: List<Int> }
 
@@ -18,28 +21,22 @@ type Search { included: Cover, excluded: Cover }
 // A search that needs more groups than this may need exponentially many.
 const few_groups = 20
 
-// If no short condition is found, it's built on those that the writer gave to `passages`.
-pub fn condition_for(
-  edit diagram: Diagram,
-  audience: Audience,
-  possible: Audience,
-  choices: [Choice],
-  passages: [Passage] = [],
-) -> Condition {
+// If no short condition is found, it's built on those that the writer gave to the passages.
+pub fn condition_for(edit diagram: Diagram, audience: Audience, context: Context) -> Condition {
   claim diagram.extends(old diagram)
   claim every listener: [Int] {
-    if diagram.includes(possible, listener) {
+    if diagram.includes(context.possible, listener) {
       result.is_met(listener) == diagram.includes(audience, listener)
     }
   }
 
-  inside = diagram.both(audience, possible)
-  outside = diagram.without(possible, audience)
-  found = short_condition(edit diagram, inside, outside, choices)
-    else building_on(edit diagram, passages, inside, outside, choices)
+  inside = diagram.both(audience, context.possible)
+  outside = diagram.without(context.possible, audience)
+  found = short_condition(edit diagram, inside, outside, context.choices)
+    else building_on(edit diagram, context.passages, inside, outside, context.choices)
 
   // The search isn't proved, so its answer is checked.
-  if diagram.both(diagram.meeting(found), possible) != inside {
+  if diagram.both(diagram.meeting(found), context.possible) != inside {
     panic("a condition picks the audience that it was made for")
   }
 

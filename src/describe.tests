@@ -3,12 +3,16 @@ import scan
 import ./printout
 import ./samples
 
+fn context_for(possible: Audience) -> Context {
+  Context { possible, choices: samples.choices, passages: [] }
+}
+
 fn described(text: Str, impossible: Str = "goal is sleep and goal is focus") -> Text {
   var diagram = Diagram.new(), input = scan.new(text), rule = scan.new(impossible)
   audience = diagram.meeting(conditions.read(edit input, samples.choices))
   ruled_out = diagram.meeting(conditions.read(edit rule, samples.choices))
   possible = diagram.without(diagram.meeting(samples.anyone()), ruled_out)
-  condition_for(edit diagram, audience, possible, samples.choices).written(samples.choices)
+  condition_for(edit diagram, audience, context_for(possible)).written(samples.choices)
 }
 
 expect described("goal is sleep or goal is calm") == "goal is sleep/calm"
@@ -28,7 +32,7 @@ test "the condition picks the same possible listeners" (seed: u64) {
   allowed = Condition.all_of([samples.anyone(), samples.condition(edit rng, 2)])
   audience = diagram.meeting(wanted)
   possible = diagram.meeting(allowed)
-  found = condition_for(edit diagram, audience, possible, samples.choices)
+  found = condition_for(edit diagram, audience, context_for(possible))
   for listener in samples.listeners() {
     if allowed.holds(listener) { expect found.holds(listener) == wanted.holds(listener) }
   }
@@ -40,7 +44,8 @@ test "the last of 30 branches has a short condition" {
   possible = diagram.meeting(:all_of(List.filled_by(60, choice => :chose(choice, [0, 1]))))
   earlier = List.filled_by(30, n => Condition.all_of([:chose(2 * n, [1]), :chose(2 * n + 1, [1])]))
   audience = diagram.meeting(:opposite(:any_of(earlier)))
-  expect condition_for(edit diagram, audience, possible, choices) is :all_of(parts)
+  expect condition_for(edit diagram, audience, Context { possible, choices, passages: [] })
+      is :all_of(parts)
     and parts.size == 30
 }
 

@@ -7,7 +7,7 @@
 
 import ./audiences { Audience, Diagram }
 import ./conditions { Condition }
-import ./describe
+import ./describe { Context }
 import ./drafting { Cue, Drafts, Part, clips, cues_in, scripted_part }
 import ./groups { Groups, add, are_known, are_parts_of, is_in, is_in_none, is_only_in }
 import ./lookahead { still_to_play }
@@ -65,6 +65,7 @@ pub fn expand(script: Script) -> List<PlannedStep> {
   possible = diagram.meeting(script.possible())
   if possible is :nobody { fail NoListeners {} }
 
+  context = Context { possible, choices: script.choices, passages: script.passages }
   awaiting_words = lookahead.with_words_to_come(edit diagram, script.passages)
   var steps = List<PlannedStep>(), drafts = Drafts()
   drafts[[]] = possible
@@ -86,18 +87,20 @@ pub fn expand(script: Script) -> List<PlannedStep> {
     }
 
     invariant every listener: [Int] {
-      if script.allows(listener) { is_on_track(diagram, drafts, steps, script, at, listener) }
+      if script.allows(listener) {
+        is_on_track(diagram, drafts, steps, script.passages, at, listener)
+      }
     }
 
     audience = diagram.meeting(passage.when)
     if passage.is_break() and audience is not :everybody {
-      play_early(edit diagram, edit drafts, edit steps, at, awaiting_words[at], possible, script)
+      play_early(edit diagram, edit drafts, edit steps, at, awaiting_words[at], context)
     }
 
-    read_passage(edit diagram, edit drafts, edit steps, at, audience, possible, script)
+    read_passage(edit diagram, edit drafts, edit steps, at, audience, context)
   }
 
-  steps + steps_at_cut(edit diagram, drafts, steps.size, :everybody, possible, script)
+  steps + steps_at_cut(edit diagram, drafts, steps.size, :everybody, context)
 }
 
 // The steps so far, the listener's draft and the passages from `at` on make up their whole script.
@@ -105,14 +108,14 @@ spec fn is_on_track(
   diagram: Diagram,
   drafts: Drafts,
   steps: [PlannedStep],
-  script: Script,
+  passages: [Passage],
   at: Int,
   listener: [Int],
 ) -> Bool {
-  0 <= at <= script.passages.size and any draft: List<Piece> {
+  0 <= at <= passages.size and any draft: List<Piece> {
     is_only_in(diagram, drafts, draft, listener)
-      and heard(steps, listener) + still_to_play(draft, script.passages[at..], listener)
-        == scripted(script.passages, listener)
+      and heard(steps, listener) + still_to_play(draft, passages[at..], listener)
+        == scripted(passages, listener)
   }
 }
 
@@ -123,18 +126,21 @@ fn play_early(
   edit steps: List<PlannedStep>,
   at: Size,
   awaiting_words: Audience,
-  possible: Audience,
-  script: Script,
+  context: Context,
 ) {
-  proved require at < script.passages.size, diagram.knows(possible), are_known(diagram, drafts)
-  proved require are_parts_of(diagram, drafts, possible), are_taken(steps, diagram, possible)
-  proved require lookahead.has_all_awaiting_words(diagram, awaiting_words, script.passages[at..])
+  proved require at < context.passages.size,
+    diagram.knows(context.possible),
+    are_known(diagram, drafts)
+  proved require are_parts_of(diagram, drafts, context.possible),
+    are_taken(steps, diagram, context.possible)
+  proved require lookahead.has_all_awaiting_words(diagram, awaiting_words, context.passages[at..])
   claim diagram.extends(old diagram) and are_known(diagram, drafts)
-  claim are_parts_of(diagram, drafts, possible) and are_taken(steps, diagram, possible)
+  claim are_parts_of(diagram, drafts, context.possible)
+    and are_taken(steps, diagram, context.possible)
   claim every listener: [Int] {
-    if (old diagram).includes(possible, listener)
-        and is_on_track(old diagram, old drafts, old steps, script, at, listener) {
-      is_on_track(diagram, drafts, steps, script, at, listener)
+    if (old diagram).includes(context.possible, listener)
+        and is_on_track(old diagram, old drafts, old steps, context.passages, at, listener) {
+      is_on_track(diagram, drafts, steps, context.passages, at, listener)
     }
   }
 
@@ -144,16 +150,16 @@ fn play_early(
   prove every listener: [Int] {
     every own: List<Piece> {
       if is_only_in(old diagram, drafts, own, listener) and diagram.includes(ready, listener) {
-        still_to_play(own, script.passages[at..], listener)
-          == clips_of(own) + still_to_play([], script.passages[at..], listener)
+        still_to_play(own, context.passages[at..], listener)
+          == clips_of(own) + still_to_play([], context.passages[at..], listener)
       }
     }
   } by {
-    lookahead.need_not_wait(own, script.passages[at..], listener)
+    lookahead.need_not_wait(own, context.passages[at..], listener)
   }
 
-  steps.append(steps_at_cut(edit diagram, drafts, steps.size, ready, possible, script))
-  drafts = advance(edit diagram, drafts, ready, Passage { ..script.passages[at], content: :cut })
+  steps.append(steps_at_cut(edit diagram, drafts, steps.size, ready, context))
+  drafts = advance(edit diagram, drafts, ready, Passage { ..context.passages[at], content: :cut })
 }
 
 // Brings `audience` to the passage at `at`, and plays their drafts if it's a cut.
@@ -163,28 +169,31 @@ fn read_passage(
   edit steps: List<PlannedStep>,
   at: Size,
   audience: Audience,
-  possible: Audience,
-  script: Script,
+  context: Context,
 ) {
-  proved require at < script.passages.size, diagram.knows(possible), are_known(diagram, drafts)
-  proved require are_parts_of(diagram, drafts, possible), are_taken(steps, diagram, possible)
+  proved require at < context.passages.size,
+    diagram.knows(context.possible),
+    are_known(diagram, drafts)
+  proved require are_parts_of(diagram, drafts, context.possible),
+    are_taken(steps, diagram, context.possible)
   proved require diagram.knows(audience),
     every listener: [Int] {
-      diagram.includes(audience, listener) == script.passages[at].when.is_met(listener)
+      diagram.includes(audience, listener) == context.passages[at].when.is_met(listener)
     }
 
   claim diagram.extends(old diagram) and are_known(diagram, drafts)
-  claim are_parts_of(diagram, drafts, possible) and are_taken(steps, diagram, possible)
+  claim are_parts_of(diagram, drafts, context.possible)
+    and are_taken(steps, diagram, context.possible)
   claim every listener: [Int] {
-    if (old diagram).includes(possible, listener)
-        and is_on_track(old diagram, old drafts, old steps, script, at, listener) {
-      is_on_track(diagram, drafts, steps, script, at + 1, listener)
+    if (old diagram).includes(context.possible, listener)
+        and is_on_track(old diagram, old drafts, old steps, context.passages, at, listener) {
+      is_on_track(diagram, drafts, steps, context.passages, at + 1, listener)
     }
   }
 
-  passage = script.passages[at]
+  passage = context.passages[at]
   if passage.content is :cut {
-    steps.append(steps_at_cut(edit diagram, drafts, steps.size, audience, possible, script))
+    steps.append(steps_at_cut(edit diagram, drafts, steps.size, audience, context))
   }
 
   drafts = advance(edit diagram, drafts, audience, passage)
@@ -318,15 +327,16 @@ fn steps_at_cut(
   drafts: Drafts,
   batch: Size,
   audience: Audience,
-  possible: Audience,
-  script: Script,
+  context: Context,
 ) -> List<PlannedStep> {
-  proved require are_known(diagram, drafts), diagram.knows(audience), diagram.knows(possible)
-  proved require are_parts_of(diagram, drafts, possible)
-  claim diagram.extends(old diagram) and are_taken(result, old diagram, possible)
+  proved require are_known(diagram, drafts),
+    diagram.knows(audience),
+    diagram.knows(context.possible)
+  proved require are_parts_of(diagram, drafts, context.possible)
+  claim diagram.extends(old diagram) and are_taken(result, old diagram, context.possible)
   claim every listener: [Int] {
     every draft: List<Piece> {
-      if (old diagram).includes(possible, listener)
+      if (old diagram).includes(context.possible, listener)
           and is_only_in(old diagram, drafts, draft, listener) {
         heard(result, listener)
           == if (old diagram).includes(audience, listener) { clips_of(draft) } else { [] }
@@ -337,9 +347,9 @@ fn steps_at_cut(
   opening = regroup(edit diagram, drafts, audience, :opening)
   words = regroup(edit diagram, drafts, audience, :words)
   closing = regroup(edit diagram, drafts, audience, :closing)
-  steps_for(edit diagram, opening, batch, possible, script)
-    + steps_for(edit diagram, words, batch, possible, script)
-    + steps_for(edit diagram, closing, batch, possible, script)
+  steps_for(edit diagram, opening, batch, context)
+    + steps_for(edit diagram, words, batch, context)
+    + steps_for(edit diagram, closing, batch, context)
 }
 
 // The listener is in just one group, whose cues play these clips.
@@ -415,14 +425,13 @@ fn steps_for(
   edit diagram: Diagram,
   groups: Groups<List<Cue>>,
   batch: Size,
-  possible: Audience,
-  script: Script,
+  context: Context,
 ) -> List<PlannedStep> {
-  proved require are_known(diagram, groups), diagram.knows(possible)
-  proved require are_parts_of(diagram, groups, possible)
-  claim diagram.extends(old diagram) and are_taken(result, old diagram, possible)
+  proved require are_known(diagram, groups), diagram.knows(context.possible)
+  proved require are_parts_of(diagram, groups, context.possible)
+  claim diagram.extends(old diagram) and are_taken(result, old diagram, context.possible)
   claim every listener: [Int] {
-    if (old diagram).includes(possible, listener) {
+    if (old diagram).includes(context.possible, listener) {
       (if is_in_none(old diagram, groups, listener) { heard(result, listener) == [] })
         and every cues: List<Cue> {
           if is_only_in(old diagram, groups, cues, listener) {
@@ -434,9 +443,9 @@ fn steps_for(
 
   var steps = List<PlannedStep>()
   for cues, group in groups {
-    invariant are_taken(steps, old diagram, possible)
+    invariant are_taken(steps, old diagram, context.possible)
     invariant every listener: [Int] {
-      if (old diagram).includes(possible, listener) {
+      if (old diagram).includes(context.possible, listener) {
         (if is_in_none(old diagram, groups, listener) { heard(steps, listener) == [] })
           and every own: List<Cue> {
             if is_only_in(old diagram, groups, own, listener) {
@@ -447,15 +456,15 @@ fn steps_for(
     }
 
     if cues.is_empty() { continue }
-    when = describe.condition_for(edit diagram, group, possible, script.choices, script.passages)
+    when = describe.condition_for(edit diagram, group, context)
     prove every listener: [Int] {
-      if (old diagram).includes(possible, listener) {
+      if (old diagram).includes(context.possible, listener) {
         when.is_met(listener) == is_in(old diagram, groups, cues, listener)
       }
     }
 
     spec member = (old diagram).member(group)
-    prove (old diagram).includes(possible, member) and when.is_met(member)
+    prove (old diagram).includes(context.possible, member) and when.is_met(member)
     steps.append(steps_when(when, cues, batch))
   }
 

@@ -9,7 +9,7 @@ part joining_proofs
 import ./audiences { Audience, Diagram }
 import ./catalog { Catalog }
 import ./conditions { Condition }
-import ./describe
+import ./describe { Context }
 import ./drafting { Cue }
 import ./expand { PlannedStep, are_taken, heard }
 import ./groups { Groups, add, are_known, is_in, is_in_none, is_only_in, take_out }
@@ -22,9 +22,6 @@ import ./spans { ResolvedStep }
 
 // Listeners, by their runs.
 type Runs = Groups<List<Piece>>
-
-// What's the same for every step.
-data Context { possible: Audience, script: Script, catalog: Catalog }
 
 pub fn join(steps: [PlannedStep], script: Script, existing: Recordings) -> List<PlannedStep> {
   claim every listener: [Int] {
@@ -40,9 +37,10 @@ pub fn join(steps: [PlannedStep], script: Script, existing: Recordings) -> List<
 
   var diagram = Diagram.new(script.order)
   possible = diagram.meeting(script.possible())
-  context = Context { possible, script, catalog: Catalog.new(existing) }
+  context = Context { possible, choices: script.choices, passages: script.passages }
+  catalog = Catalog.new(existing)
   resolved = resolve(edit diagram, steps, possible)
-  going_on = spans.choose(edit diagram, resolved, context.catalog)
+  going_on = spans.choose(edit diagram, resolved, catalog)
 
   var joined = List<PlannedStep>(), runs = Runs()
   runs[[]] = possible
@@ -72,7 +70,7 @@ pub fn join(steps: [PlannedStep], script: Script, existing: Recordings) -> List<
 
     spec before = diagram
     spec earlier = runs
-    more = take_step(edit diagram, edit runs, step, going_on[at], context)
+    more = take_step(edit diagram, edit runs, step, going_on[at], context, catalog)
     prove every listener: [Int] {
       if script.allows(listener) {
         has_heard(
@@ -118,6 +116,7 @@ fn take_step(
   step: PlannedStep,
   going_on: Audience,
   context: Context,
+  catalog: Catalog,
 ) -> List<PlannedStep> {
   proved require are_known(diagram, runs), diagram.knows(context.possible)
   claim diagram.extends(old diagram) and are_known(diagram, runs)
@@ -126,7 +125,7 @@ fn take_step(
     every own: List<Piece> {
       if (old diagram).includes(context.possible, listener)
           and is_only_in(old diagram, old runs, own, listener) {
-        has_passed(diagram, runs, result, own, step, context.catalog.existing, listener)
+        has_passed(diagram, runs, result, own, step, catalog.existing, listener)
       }
     }
   }
@@ -150,7 +149,7 @@ fn take_step(
           if step.when.is_met(listener) and _rest.has(own) {
             is_in_none(diagram, runs, listener) and heard(steps, listener) == []
           } else {
-            has_passed(diagram, runs, steps, own, step, context.catalog.existing, listener)
+            has_passed(diagram, runs, steps, own, step, catalog.existing, listener)
           }
         }
       }
@@ -165,7 +164,7 @@ fn take_step(
       }
     }
 
-    steps.append(extend_run(edit diagram, edit runs, run, group, step, going_on, context))
+    steps.append(extend_run(edit diagram, edit runs, run, group, step, going_on, context, catalog))
   }
 
   steps
@@ -180,6 +179,7 @@ fn extend_run(
   step: PlannedStep,
   going_on: Audience,
   context: Context,
+  catalog: Catalog,
 ) -> List<PlannedStep> {
   require diagram.knows(going_on)
   proved require are_known(diagram, runs), diagram.knows(context.possible), diagram.knows(group)
@@ -203,7 +203,7 @@ fn extend_run(
         heard(result, listener),
         sounds_of(run),
         step.cue.clip(),
-        context.catalog.existing,
+        catalog.existing,
         listener,
       )
     }
@@ -231,10 +231,10 @@ fn extend_run(
   when = narrowed(edit diagram, step.when, ending, context)
   prove (old diagram).includes(context.possible, member) and when.is_met(member)
   steps: List<PlannedStep> = [
-    PlannedStep { when, cue: whole_cue(run, step.cue, context.catalog), batch: step.batch },
+    PlannedStep { when, cue: whole_cue(run, step.cue, catalog), batch: step.batch },
   ]
   spec clip = steps[0].cue.clip()
-  prove is_move(sounds_of(run), step.cue.clip(), [clip], sounds_of([]), context.catalog.existing)
+  prove is_move(sounds_of(run), step.cue.clip(), [clip], sounds_of([]), catalog.existing)
   prove every listener: [Int] {
     if (old diagram).includes(group, listener) and is_in_none(old diagram, old runs, listener) {
       if steps[0].when.is_met(listener) {
@@ -263,8 +263,7 @@ fn narrowed(
   }
 
   if diagram.both(diagram.meeting(when), context.possible) == audience { return when }
-  script = context.script
-  describe.condition_for(edit diagram, audience, context.possible, script.choices, script.passages)
+  describe.condition_for(edit diagram, audience, context)
 }
 
 // The cue that plays the run and then `last` in one go.
