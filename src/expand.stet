@@ -6,40 +6,17 @@
 // it also plays the drafts that lookahead.stet finds needn't wait for their own cut.
 
 import ./audiences { Audience, Diagram }
-import ./conditions { Condition }
 import ./describe { Context }
-import ./drafting { Cue, Drafts, Part, clips, cues_in, scripted_part }
-import ./groups { Groups, add, are_known, are_parts_of, is_in, is_in_none, is_only_in }
+import ./drafting { Drafts }
+import ./groups { add, are_known, are_parts_of, is_in, is_in_none, is_only_in }
 import ./lookahead { still_to_play }
 import ./markup { Passage }
-import ./meaning { Clip, after_reading, clips_of, scripted }
+import ./meaning { after_reading, clips_of, scripted }
 import ./phrase { Piece }
+import ./planning { PlannedStep, are_taken, heard, steps_at_cut }
 import ./script { Script }
 
-// A step of the playback, before its phrase has a recording. The steps that play one set of drafts
-// are a batch, which is known by the position of its first step. A batch's phrases come together,
-// and nobody hears two of them.
-pub data PlannedStep { when: Condition, cue: Cue, batch: Size }
-
 pub data NoListeners {}
-
-pub spec fn heard(steps: [PlannedStep], listener: [Int]) -> [Clip] {
-  steps.filter(step => step.when.is_met(listener)).map(step => step.cue.clip())
-}
-
-pub proof fn heard_in_turn(first: [PlannedStep], second: [PlannedStep], listener: [Int]) {
-  about heard(first + second, listener)
-  claim heard(first + second, listener) == heard(first, listener) + heard(second, listener)
-}
-
-// Each step is taken by one of the audience.
-pub spec fn are_taken(steps: [PlannedStep], diagram: Diagram, audience: Audience) -> Bool {
-  every step in steps {
-    any listener: [Int] {
-      diagram.includes(audience, listener) and step.when.is_met(listener)
-    }
-  }
-}
 
 pub fn expand(script: Script) -> List<PlannedStep> {
   claim if succeeds {
@@ -318,164 +295,4 @@ fn draft_after(draft: [Piece], passage: Passage) -> List<Piece> {
   var longer = copy draft
   drafting.extend(edit longer, pieces)
   longer
-}
-
-// The steps that play the drafts of those in `audience`. The opening pauses, the phrases and the
-// closing pauses are grouped separately, so that a pause before many phrases is a single step.
-fn steps_at_cut(
-  edit diagram: Diagram,
-  drafts: Drafts,
-  batch: Size,
-  audience: Audience,
-  context: Context,
-) -> List<PlannedStep> {
-  proved require are_known(diagram, drafts),
-    diagram.knows(audience),
-    diagram.knows(context.possible)
-  proved require are_parts_of(diagram, drafts, context.possible)
-  claim diagram.extends(old diagram) and are_taken(result, old diagram, context.possible)
-  claim every listener: [Int] {
-    every draft: List<Piece> {
-      if (old diagram).includes(context.possible, listener)
-          and is_only_in(old diagram, drafts, draft, listener) {
-        heard(result, listener)
-          == if (old diagram).includes(audience, listener) { clips_of(draft) } else { [] }
-      }
-    }
-  }
-
-  opening = regroup(edit diagram, drafts, audience, :opening)
-  words = regroup(edit diagram, drafts, audience, :words)
-  closing = regroup(edit diagram, drafts, audience, :closing)
-  steps_for(edit diagram, opening, batch, context)
-    + steps_for(edit diagram, words, batch, context)
-    + steps_for(edit diagram, closing, batch, context)
-}
-
-// The listener is in just one group, whose cues play these clips.
-spec fn is_cued(
-  diagram: Diagram,
-  groups: Groups<List<Cue>>,
-  played: [Clip],
-  listener: [Int],
-) -> Bool {
-  any cues: List<Cue> {
-    is_only_in(diagram, groups, cues, listener) and clips(cues) == played
-  }
-}
-
-// Sorts those in `audience` by one part of their drafts.
-fn regroup(
-  edit diagram: Diagram,
-  drafts: Drafts,
-  audience: Audience,
-  part: Part,
-) -> Groups<List<Cue>> {
-  proved require are_known(diagram, drafts), diagram.knows(audience)
-  claim diagram.extends(old diagram) and are_known(diagram, result)
-  claim every whole: Audience {
-    if (old diagram).knows(whole) and are_parts_of(old diagram, drafts, whole) {
-      are_parts_of(diagram, result, whole)
-    }
-  }
-
-  claim every listener: [Int] {
-    every draft: List<Piece> {
-      if is_only_in(old diagram, drafts, draft, listener) {
-        if (old diagram).includes(audience, listener) {
-          is_cued(diagram, result, scripted_part(draft, part), listener)
-        } else {
-          is_in_none(diagram, result, listener)
-        }
-      }
-    }
-  }
-
-  var sorted = Groups<List<Cue>>()
-  for draft, group in drafts {
-    invariant diagram.extends(old diagram) and are_known(diagram, sorted)
-    invariant every whole: Audience {
-      if (old diagram).knows(whole) and are_parts_of(old diagram, drafts, whole) {
-        are_parts_of(diagram, sorted, whole)
-      }
-    }
-
-    invariant every listener: [Int] {
-      every own: List<Piece> {
-        if is_only_in(old diagram, drafts, own, listener) {
-          if (old diagram).includes(audience, listener) and not _rest.has(own) {
-            is_cued(diagram, sorted, scripted_part(own, part), listener)
-          } else {
-            is_in_none(diagram, sorted, listener)
-          }
-        }
-      }
-    }
-
-    reached = diagram.both(group, audience)
-    if reached is not :nobody {
-      add(edit diagram, edit sorted, cues_in(draft, part), reached)
-    }
-  }
-
-  sorted
-}
-
-fn steps_for(
-  edit diagram: Diagram,
-  groups: Groups<List<Cue>>,
-  batch: Size,
-  context: Context,
-) -> List<PlannedStep> {
-  proved require are_known(diagram, groups), diagram.knows(context.possible)
-  proved require are_parts_of(diagram, groups, context.possible)
-  claim diagram.extends(old diagram) and are_taken(result, old diagram, context.possible)
-  claim every listener: [Int] {
-    if (old diagram).includes(context.possible, listener) {
-      (if is_in_none(old diagram, groups, listener) { heard(result, listener) == [] })
-        and every cues: List<Cue> {
-          if is_only_in(old diagram, groups, cues, listener) {
-            heard(result, listener) == clips(cues)
-          }
-        }
-    }
-  }
-
-  var steps = List<PlannedStep>()
-  for cues, group in groups {
-    invariant are_taken(steps, old diagram, context.possible)
-    invariant every listener: [Int] {
-      if (old diagram).includes(context.possible, listener) {
-        (if is_in_none(old diagram, groups, listener) { heard(steps, listener) == [] })
-          and every own: List<Cue> {
-            if is_only_in(old diagram, groups, own, listener) {
-              heard(steps, listener) == if _rest.has(own) { [] } else { clips(own) }
-            }
-          }
-      }
-    }
-
-    if cues.is_empty() { continue }
-    when = describe.condition_for(edit diagram, group, context)
-    prove every listener: [Int] {
-      if (old diagram).includes(context.possible, listener) {
-        when.is_met(listener) == is_in(old diagram, groups, cues, listener)
-      }
-    }
-
-    spec member = (old diagram).member(group)
-    prove (old diagram).includes(context.possible, member) and when.is_met(member)
-    steps.append(steps_when(when, cues, batch))
-  }
-
-  steps
-}
-
-fn steps_when(when: Condition, cues: [Cue], batch: Size) -> List<PlannedStep> {
-  claim every step in result { step.when == when }
-  claim every listener: [Int] {
-    heard(result, listener) == if when.is_met(listener) { clips(cues) } else { [] }
-  }
-
-  cues.map(cue => PlannedStep { when, cue, batch })
 }

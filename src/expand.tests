@@ -1,4 +1,5 @@
 import random { Rng }
+import ./conditions { Condition }
 import ./draw
 import ./model { Sample, Sound }
 import ./phrase

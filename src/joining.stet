@@ -11,10 +11,10 @@ import ./catalog { Catalog }
 import ./conditions { Condition }
 import ./describe { Context }
 import ./drafting { Cue }
-import ./expand { PlannedStep, are_taken, heard }
 import ./groups { Groups, add, are_known, is_in, is_in_none, is_only_in, take_out }
 import ./meaning { Clip, in_one_go, is_joining, is_recorded, spaced }
 import ./phrase { Piece }
+import ./planning { PlannedStep, are_taken, heard }
 import ./recordings { Recordings }
 import ./script { Script }
 import ./sounds { Sound, sounds_of }

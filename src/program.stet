@@ -2,10 +2,11 @@
 
 import ./conditions { Choice, Condition }
 import ./drafting { Cue }
-import ./expand { PlannedStep }
+import ./expand
 import ./joining
 import ./meaning { Clip, is_joining, is_recorded }
 import ./phrase { Phrase, Seconds }
+import ./planning { PlannedStep }
 import ./recordings { RecordingList, Recordings, unspoiled }
 import ./script { Script }
 
@@ -79,8 +80,8 @@ proof fn followers_sound_alike(
   listener: [Int],
 ) {
   require follow(steps, recordings, planned)
-  claim sound_like(actions_of(steps, listener), recordings, expand.heard(planned, listener))
-  claim played(actions_of(steps, listener), recordings) == expand.heard(planned, listener)
+  claim sound_like(actions_of(steps, listener), recordings, planning.heard(planned, listener))
+  claim played(actions_of(steps, listener), recordings) == planning.heard(planned, listener)
 
   if planned.size > 0 {
     last = planned.size - 1
@@ -160,7 +161,7 @@ pub fn compile(
   prove every listener: [Int] {
     if span and script.allows(listener) {
       is_joining(
-        expand.heard(planned, listener),
+        planning.heard(planned, listener),
         meaning.scripted(script.passages, listener),
         recordings.existing,
       )
@@ -185,8 +186,9 @@ pub fn compile(
   }
 
   prove every listener: [Int] {
-    sound_like(actions_of(steps, listener), recordings.needed, expand.heard(planned, listener))
-      and played(actions_of(steps, listener), recordings.needed) == expand.heard(planned, listener)
+    sound_like(actions_of(steps, listener), recordings.needed, planning.heard(planned, listener))
+      and played(actions_of(steps, listener), recordings.needed)
+        == planning.heard(planned, listener)
   } by {
     followers_sound_alike(steps, recordings.needed, planned, listener)
   }
