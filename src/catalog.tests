@@ -7,7 +7,7 @@ import ./script
 // it.
 fn look_up(text: Str, recording: Str) -> (Bool, Bool) {
   var draft = List<Piece>()
-  for step in expand.expand(script.parse("tones: soft\nscript\n{text}")) {
+  for step in expand.expand(script.parse("tones: soft\nscript\n{text}")).steps {
     draft = drafting.across_cut(draft, step.cue)
   }
 

@@ -13,23 +13,23 @@ import ./lookahead { still_to_play }
 import ./markup { Passage }
 import ./meaning { after_reading, clips_of, scripted }
 import ./phrase { Piece }
-import ./planning { PlannedStep, are_taken, heard, steps_at_cut }
+import ./planning { Plan, PlannedStep, are_taken, heard, steps_at_cut }
 import ./script { Script }
 
 pub data NoListeners {}
 
-pub fn expand(script: Script) -> List<PlannedStep> {
+pub fn expand(script: Script) -> Plan {
   claim if succeeds {
     every listener: [Int] {
       if script.allows(listener) {
-        heard(result, listener) == scripted(script.passages, listener)
+        heard(result.steps, listener) == scripted(script.passages, listener)
       }
     }
   }
 
   // Every step is for somebody.
   claim if succeeds {
-    every step in result {
+    every step in result.steps {
       any listener: [Int] { script.allows(listener) and step.when.is_met(listener) }
     }
   }
@@ -44,7 +44,7 @@ pub fn expand(script: Script) -> List<PlannedStep> {
 
   context = Context { possible, choices: script.choices, passages: script.passages }
   awaiting_words = lookahead.with_words_to_come(edit diagram, script.passages)
-  var steps = List<PlannedStep>(), drafts = Drafts()
+  var plan = Plan {}, drafts = Drafts()
   drafts[[]] = possible
   prove every listener: [Int] {
     if script.allows(listener) {
@@ -58,26 +58,27 @@ pub fn expand(script: Script) -> List<PlannedStep> {
   spec start = diagram
   for at, passage in script.passages {
     invariant diagram.extends(start) and diagram.knows(possible) and are_known(diagram, drafts)
-    invariant are_parts_of(diagram, drafts, possible) and are_taken(steps, diagram, possible)
+    invariant are_parts_of(diagram, drafts, possible) and are_taken(plan.steps, diagram, possible)
     invariant every listener: [Int] {
       diagram.includes(possible, listener) == script.allows(listener)
     }
 
     invariant every listener: [Int] {
       if script.allows(listener) {
-        is_on_track(diagram, drafts, steps, script.passages, at, listener)
+        is_on_track(diagram, drafts, plan.steps, script.passages, at, listener)
       }
     }
 
     audience = diagram.meeting(passage.when)
     if passage.is_break() and audience is not :everybody {
-      play_early(edit diagram, edit drafts, edit steps, at, awaiting_words[at], context)
+      play_early(edit diagram, edit drafts, edit plan, at, awaiting_words[at], context)
     }
 
-    read_passage(edit diagram, edit drafts, edit steps, at, audience, context)
+    read_passage(edit diagram, edit drafts, edit plan, at, audience, context)
   }
 
-  steps + steps_at_cut(edit diagram, drafts, steps.size, :everybody, context)
+  plan.add_batch(steps_at_cut(edit diagram, drafts, :everybody, context))
+  plan
 }
 
 // The steps so far, the listener's draft and the passages from `at` on make up their whole script.
@@ -100,7 +101,7 @@ spec fn is_on_track(
 fn play_early(
   edit diagram: Diagram,
   edit drafts: Drafts,
-  edit steps: List<PlannedStep>,
+  edit plan: Plan,
   at: Size,
   awaiting_words: Audience,
   context: Context,
@@ -109,15 +110,15 @@ fn play_early(
     diagram.knows(context.possible),
     are_known(diagram, drafts)
   proved require are_parts_of(diagram, drafts, context.possible),
-    are_taken(steps, diagram, context.possible)
+    are_taken(plan.steps, diagram, context.possible)
   proved require lookahead.has_all_awaiting_words(diagram, awaiting_words, context.passages[at..])
   claim diagram.extends(old diagram) and are_known(diagram, drafts)
   claim are_parts_of(diagram, drafts, context.possible)
-    and are_taken(steps, diagram, context.possible)
+    and are_taken(plan.steps, diagram, context.possible)
   claim every listener: [Int] {
     if (old diagram).includes(context.possible, listener)
-        and is_on_track(old diagram, old drafts, old steps, context.passages, at, listener) {
-      is_on_track(diagram, drafts, steps, context.passages, at, listener)
+        and is_on_track(old diagram, old drafts, old plan.steps, context.passages, at, listener) {
+      is_on_track(diagram, drafts, plan.steps, context.passages, at, listener)
     }
   }
 
@@ -135,7 +136,7 @@ fn play_early(
     lookahead.need_not_wait(own, context.passages[at..], listener)
   }
 
-  steps.append(steps_at_cut(edit diagram, drafts, steps.size, ready, context))
+  plan.add_batch(steps_at_cut(edit diagram, drafts, ready, context))
   drafts = advance(edit diagram, drafts, ready, Passage { ..context.passages[at], content: :cut })
 }
 
@@ -143,7 +144,7 @@ fn play_early(
 fn read_passage(
   edit diagram: Diagram,
   edit drafts: Drafts,
-  edit steps: List<PlannedStep>,
+  edit plan: Plan,
   at: Size,
   audience: Audience,
   context: Context,
@@ -152,7 +153,7 @@ fn read_passage(
     diagram.knows(context.possible),
     are_known(diagram, drafts)
   proved require are_parts_of(diagram, drafts, context.possible),
-    are_taken(steps, diagram, context.possible)
+    are_taken(plan.steps, diagram, context.possible)
   proved require diagram.knows(audience),
     every listener: [Int] {
       diagram.includes(audience, listener) == context.passages[at].when.is_met(listener)
@@ -160,17 +161,17 @@ fn read_passage(
 
   claim diagram.extends(old diagram) and are_known(diagram, drafts)
   claim are_parts_of(diagram, drafts, context.possible)
-    and are_taken(steps, diagram, context.possible)
+    and are_taken(plan.steps, diagram, context.possible)
   claim every listener: [Int] {
     if (old diagram).includes(context.possible, listener)
-        and is_on_track(old diagram, old drafts, old steps, context.passages, at, listener) {
-      is_on_track(diagram, drafts, steps, context.passages, at + 1, listener)
+        and is_on_track(old diagram, old drafts, old plan.steps, context.passages, at, listener) {
+      is_on_track(diagram, drafts, plan.steps, context.passages, at + 1, listener)
     }
   }
 
   passage = context.passages[at]
   if passage.content is :cut {
-    steps.append(steps_at_cut(edit diagram, drafts, steps.size, audience, context))
+    plan.add_batch(steps_at_cut(edit diagram, drafts, audience, context))
   }
 
   drafts = advance(edit diagram, drafts, audience, passage)

@@ -12,7 +12,7 @@ const header = """
 
 fn steps_of(text: Str, rules: Str = "") -> List<Text> {
   parsed = script.parse("{header}\n{rules}\nscript\n{text}")
-  expand(parsed).map(step => {
+  expand(parsed).steps.map(step => {
     cue = match step.cue {
       :say(said) => said.written()
       :pause(length) => phrase.written_seconds(length)
@@ -72,13 +72,13 @@ test "branches that say the same thing make one step" {
 
 test "each listener hears what the model says, joined at the same places" (seed: u64) {
   sample = Sample.new(seed)
-  steps = expand(script.parse(sample.source())) catch NoListeners(_) {
+  plan = expand(script.parse(sample.source())) catch NoListeners(_) {
     expect sample.listeners().is_empty()
     return
   }
 
   for listener in sample.listeners() {
-    heard = steps.filter(step => step.when.holds(listener)).map(step => match step.cue {
+    heard = plan.steps.filter(step => step.when.holds(listener)).map(step => match step.cue {
       :say(said) => model.sounds_of(said)
       :pause(length) => List.filled(1, Sound.pause(length))
     })
@@ -86,7 +86,7 @@ test "each listener hears what the model says, joined at the same places" (seed:
     expect heard == sample.playback(listener)
   }
 
-  for step in steps {
+  for step in plan.steps {
     expect sample.listeners().any(listener => step.when.holds(listener))
   }
 }
@@ -103,13 +103,13 @@ test "a batch's phrases come together, and nobody hears two of them" (seed: u64)
     })
     .join(" ")
 
-  steps = expand(script.parse("{header}\nscript\n{text}"))
-  for batch, members in steps.group_by(step => step.batch) {
-    first = steps.find_where(step => step.batch == batch and step.cue is :say(_)) else continue
-    phrases = members.filter(step => step.cue is :say(_))
-    expect steps[first..].starts_with(phrases)
+  Plan { steps, batches } = expand(script.parse("{header}\nscript\n{text}"))
+  expect batches.size == steps.size
+  for _, members in List.filled_by(steps.size, at => at).group_by(at => batches[at]) {
+    phrases = members.filter(at => steps[at].cue is :say(_))
+    for count, at in phrases { expect at == phrases[0] + count }
     for listener in [[0, 0], [0, 1], [1, 0], [1, 1]] {
-      expect phrases.count(step => step.when.holds(listener)) <= 1
+      expect phrases.count(at => steps[at].when.holds(listener)) <= 1
     }
   }
 }

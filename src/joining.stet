@@ -14,7 +14,7 @@ import ./drafting { Cue }
 import ./groups { Groups, add, are_known, is_in, is_in_none, is_only_in, take_out }
 import ./meaning { Clip, in_one_go, is_joining, is_recorded, spaced }
 import ./phrase { Piece }
-import ./planning { PlannedStep, are_taken, heard }
+import ./planning { Plan, PlannedStep, are_taken, heard }
 import ./recordings { Recordings }
 import ./script { Script }
 import ./sounds { Sound, sounds_of }
@@ -23,10 +23,10 @@ import ./spans { ResolvedStep }
 // Listeners, by their runs.
 type Runs = Groups<List<Piece>>
 
-pub fn join(steps: [PlannedStep], script: Script, existing: Recordings) -> List<PlannedStep> {
+pub fn join(plan: Plan, script: Script, existing: Recordings) -> List<PlannedStep> {
   claim every listener: [Int] {
     if script.allows(listener) {
-      is_joining(heard(result, listener), heard(steps, listener), existing)
+      is_joining(heard(result, listener), heard(plan.steps, listener), existing)
     }
   }
 
@@ -39,7 +39,7 @@ pub fn join(steps: [PlannedStep], script: Script, existing: Recordings) -> List<
   possible = diagram.meeting(script.possible())
   context = Context { possible, choices: script.choices, passages: script.passages }
   catalog = Catalog.new(existing)
-  resolved = resolve(edit diagram, steps, possible)
+  resolved = resolve(edit diagram, plan, possible)
   going_on = spans.choose(edit diagram, resolved, catalog)
 
   var joined = List<PlannedStep>(), runs = Runs()
@@ -50,6 +50,7 @@ pub fn join(steps: [PlannedStep], script: Script, existing: Recordings) -> List<
     }
   }
 
+  steps = plan.steps
   for at, step in steps {
     invariant every listener: [Int] {
       diagram.includes(possible, listener) == script.allows(listener)
@@ -97,13 +98,13 @@ pub fn join(steps: [PlannedStep], script: Script, existing: Recordings) -> List<
   joined
 }
 
-fn resolve(edit diagram: Diagram, steps: [PlannedStep], possible: Audience) -> List<ResolvedStep> {
+fn resolve(edit diagram: Diagram, plan: Plan, possible: Audience) -> List<ResolvedStep> {
   claim diagram.extends(old diagram)
 
   var resolved = List<ResolvedStep>()
-  for step in steps {
+  for at, step in plan.steps {
     audience = diagram.both(diagram.meeting(step.when), possible)
-    resolved.push(ResolvedStep { audience, cue: step.cue, batch: step.batch })
+    resolved.push(ResolvedStep { audience, cue: step.cue, batch: plan.batches[at] })
   }
 
   resolved
@@ -230,9 +231,7 @@ fn extend_run(
   spec member = diagram.member(ending)
   when = narrowed(edit diagram, step.when, ending, context)
   prove (old diagram).includes(context.possible, member) and when.is_met(member)
-  steps: List<PlannedStep> = [
-    PlannedStep { when, cue: whole_cue(run, step.cue, catalog), batch: step.batch },
-  ]
+  steps: List<PlannedStep> = [PlannedStep { when, cue: whole_cue(run, step.cue, catalog) }]
   spec clip = steps[0].cue.clip()
   prove is_move(sounds_of(run), step.cue.clip(), [clip], sounds_of([]), catalog.existing)
   prove every listener: [Int] {

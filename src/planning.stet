@@ -8,10 +8,21 @@ import ./groups { Groups, add, are_known, are_parts_of, is_in, is_in_none, is_on
 import ./meaning { Clip, clips_of }
 import ./phrase { Piece }
 
-// A step of the playback, before its phrase has a recording. The steps that play one set of drafts
-// are a batch, which is known by the position of its first step. A batch's phrases come together,
-// and nobody hears two of them.
-pub data PlannedStep { when: Condition, cue: Cue, batch: Size }
+// A step of the playback, before its phrase has a recording.
+pub data PlannedStep { when: Condition, cue: Cue }
+
+// The steps that play one set of drafts are a batch. A batch's phrases come together, and nobody
+// hears two of them.
+pub data Plan {
+  steps: List<PlannedStep> = [],
+  batches: List<Size> = [],  // for each step, the position where its batch begins
+}
+
+pub fn Plan.add_batch(edit self, take batch: List<PlannedStep>) {
+  start = @steps.size
+  @batches.grow_by(batch.size, start)
+  @steps.append(batch)
+}
 
 pub spec fn heard(steps: [PlannedStep], listener: [Int]) -> [Clip] {
   steps.filter(step => step.when.is_met(listener)).map(step => step.cue.clip())
@@ -36,7 +47,6 @@ pub spec fn are_taken(steps: [PlannedStep], diagram: Diagram, audience: Audience
 pub fn steps_at_cut(
   edit diagram: Diagram,
   drafts: Drafts,
-  batch: Size,
   audience: Audience,
   context: Context,
 ) -> List<PlannedStep> {
@@ -58,9 +68,9 @@ pub fn steps_at_cut(
   opening = regroup(edit diagram, drafts, audience, :opening)
   words = regroup(edit diagram, drafts, audience, :words)
   closing = regroup(edit diagram, drafts, audience, :closing)
-  steps_for(edit diagram, opening, batch, context)
-    + steps_for(edit diagram, words, batch, context)
-    + steps_for(edit diagram, closing, batch, context)
+  steps_for(edit diagram, opening, context)
+    + steps_for(edit diagram, words, context)
+    + steps_for(edit diagram, closing, context)
 }
 
 // The listener is in just one group, whose cues play these clips.
@@ -135,7 +145,6 @@ fn regroup(
 fn steps_for(
   edit diagram: Diagram,
   groups: Groups<List<Cue>>,
-  batch: Size,
   context: Context,
 ) -> List<PlannedStep> {
   proved require are_known(diagram, groups), diagram.knows(context.possible)
@@ -176,17 +185,17 @@ fn steps_for(
 
     spec member = (old diagram).member(group)
     prove (old diagram).includes(context.possible, member) and when.is_met(member)
-    steps.append(steps_when(when, cues, batch))
+    steps.append(steps_when(when, cues))
   }
 
   steps
 }
 
-fn steps_when(when: Condition, cues: [Cue], batch: Size) -> List<PlannedStep> {
+fn steps_when(when: Condition, cues: [Cue]) -> List<PlannedStep> {
   claim every step in result { step.when == when }
   claim every listener: [Int] {
     heard(result, listener) == if when.is_met(listener) { clips(cues) } else { [] }
   }
 
-  cues.map(cue => PlannedStep { when, cue, batch })
+  cues.map(cue => PlannedStep { when, cue })
 }

@@ -156,8 +156,9 @@ pub fn compile(
     every listener: [Int] { not script.allows(listener) }
   }
 
-  var planned = expand.expand(script), recordings = RecordingList.new(takes, retakes)
-  if span { planned = joining.join(planned, script, recordings.existing) }
+  plan = expand.expand(script)
+  var recordings = RecordingList.new(takes, retakes)
+  planned = if span { joining.join(plan, script, recordings.existing) } else { take plan.steps }
   prove every listener: [Int] {
     if span and script.allows(listener) {
       is_joining(

@@ -5,12 +5,18 @@ import ./recorded
 import ./script
 import ./typist
 
+fn resolved(edit diagram: Diagram, text: Str) -> List<ResolvedStep> {
+  plan = expand.expand(script.parse(text))
+  List.filled_by(plan.steps.size, at => {
+    step = plan.steps[at]
+    ResolvedStep { audience: diagram.meeting(step.when), cue: step.cue, batch: plan.batches[at] }
+  })
+}
+
 // The numbers of phrases that each recording covers, in a script with no choices or pauses.
 fn run_sizes(text: Str, recordings: [Str]) -> List<Int> {
   var diagram = Diagram.new()
-  planned = expand.expand(script.parse("script\n{text}"))
-  steps =
-    planned.map(step => ResolvedStep { audience: :everybody, cue: step.cue, batch: step.batch })
+  steps = resolved(edit diagram, "script\n{text}")
   catalog = Catalog.new(recorded.parse(recordings.map(words => "{words}: {words}").join("\n")))
   var sizes = List<Int>(), size = 0
   for going_on in choose(edit diagram, steps, catalog) {
@@ -44,12 +50,7 @@ test "each listener gets the runs that the model finds by trying every way" (see
   studio = draw.spanning_studio(seed, sample)
   catalog = Catalog.new(recorded.parse(typist.recorded_file(sample, studio)))
   var diagram = Diagram.new()
-  steps = expand.expand(script.parse(sample.source())).map(step => ResolvedStep {
-    audience: diagram.meeting(step.when),
-    cue: step.cue,
-    batch: step.batch,
-  })
-
+  steps = resolved(edit diagram, sample.source())
   going_on = choose(edit diagram, steps, catalog)
   for listener in sample.listeners() {
     var heard = List<List<Sound>>(), run = List<Sound>()
