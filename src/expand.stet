@@ -5,18 +5,26 @@
 // two cuts, and not on how many listeners there are. Before a cut or a pause that's only for some,
 // it also plays the drafts that lookahead.stet finds needn't wait for their own cut.
 
+part expand_proofs
+
 import ./audiences { Audience, Diagram }
 import ./describe { Context }
 import ./drafting { Drafts }
 import ./groups { add, are_known, are_parts_of, is_in, is_in_none, is_only_in }
 import ./lookahead { still_to_play }
-import ./markup { Passage }
+import ./markup { Content, Passage }
 import ./meaning { after_reading, clips_of, scripted }
 import ./phrase { Piece }
-import ./planning { Plan, PlannedStep, are_taken, heard, steps_at_cut }
+import ./planning { Plan, are_taken, heard, steps_at_cut }
 import ./script { Script }
 
 pub data NoListeners {}
+
+// How far the listeners have come. `plan` has what they've been played.
+type Expansion { diagram: Diagram, context: Context, drafts: Drafts, plan: Plan = Plan {} }
+  claim @diagram.knows(@context.possible) and are_known(@diagram, @drafts)
+  claim are_parts_of(@diagram, @drafts, @context.possible)
+  claim are_taken(@plan.steps, @diagram, @context.possible)
 
 pub fn expand(script: Script) -> Plan {
   claim if succeeds {
@@ -38,13 +46,43 @@ pub fn expand(script: Script) -> Plan {
     every listener: [Int] { not script.allows(listener) }
   }
 
-  var diagram = Diagram.new(script.order)
+  var expansion = Expansion(script)
+  awaiting_words = lookahead.with_words_to_come(edit expansion.diagram, script.passages)
+  spec start = expansion.diagram
+  for at, passage in script.passages {
+    invariant expansion.diagram.extends(start) and expansion.follows(script, at)
+
+    audience = expansion.diagram.meeting(passage.when)
+    if passage.is_break() and audience is not :everybody {
+      // Those who needn't wait for their own cut are given one here.
+      ready = lookahead.ready(edit expansion.diagram, expansion.drafts, awaiting_words[at])
+      if ready is not :nobody {
+        spec waiting = expansion
+        expansion.read(ready, :cut)
+        proof may_cut_early(waiting, expansion, ready, script, at)
+      }
+    }
+
+    spec before = expansion
+    expansion.read(audience, passage.content)
+    proof moves_on(before, expansion, audience, script, at)
+  }
+
+  expansion.play(:everybody)
+  take expansion.plan
+}
+
+// Everyone begins with an empty draft.
+fn Expansion.new(script: Script) -> Expansion {
+  claim if succeeds { result.follows(script, 0) }
+  claim if fails {
+    every listener: [Int] { not script.allows(listener) }
+  }
+
+  var diagram = Diagram.new(script.order), drafts = Drafts()
   possible = diagram.meeting(script.possible())
   if possible is :nobody { fail NoListeners {} }
 
-  context = Context { possible, choices: script.choices, passages: script.passages }
-  awaiting_words = lookahead.with_words_to_come(edit diagram, script.passages)
-  var plan = Plan {}, drafts = Drafts()
   drafts[[]] = possible
   prove every listener: [Int] {
     if script.allows(listener) {
@@ -55,180 +93,54 @@ pub fn expand(script: Script) -> Plan {
     lookahead.completes_the_script(script.passages, 0, listener)
   }
 
-  spec start = diagram
-  for at, passage in script.passages {
-    invariant diagram.extends(start) and diagram.knows(possible) and are_known(diagram, drafts)
-    invariant are_parts_of(diagram, drafts, possible) and are_taken(plan.steps, diagram, possible)
-    invariant every listener: [Int] {
-      diagram.includes(possible, listener) == script.allows(listener)
-    }
-
-    invariant every listener: [Int] {
-      if script.allows(listener) {
-        is_on_track(diagram, drafts, plan.steps, script.passages, at, listener)
-      }
-    }
-
-    audience = diagram.meeting(passage.when)
-    if passage.is_break() and audience is not :everybody {
-      play_early(edit diagram, edit drafts, edit plan, at, awaiting_words[at], context)
-    }
-
-    read_passage(edit diagram, edit drafts, edit plan, at, audience, context)
-  }
-
-  plan.add_batch(steps_at_cut(edit diagram, drafts, :everybody, context))
-  plan
+  context = Context { possible, choices: script.choices, passages: script.passages }
+  Expansion { diagram, context, drafts }
 }
 
-// The steps so far, the listener's draft and the passages from `at` on make up their whole script.
-spec fn is_on_track(
-  diagram: Diagram,
-  drafts: Drafts,
-  steps: [PlannedStep],
-  passages: [Passage],
-  at: Int,
-  listener: [Int],
-) -> Bool {
-  0 <= at <= passages.size and any draft: List<Piece> {
-    is_only_in(diagram, drafts, draft, listener)
-      and heard(steps, listener) + still_to_play(draft, passages[at..], listener)
-        == scripted(passages, listener)
-  }
+// Has the audience read some pieces, or come to a cut.
+fn Expansion.read(edit self, audience: Audience, content: Content) {
+  proved require @diagram.knows(audience)
+  claim @has_read(old self, audience, content)
+
+  if content is :cut { @play(audience) }
+  @drafts = advance(edit @diagram, @drafts, audience, content)
 }
 
-// Plays the drafts that needn't wait, as if there were a cut for them before the passage at `at`.
-fn play_early(
-  edit diagram: Diagram,
-  edit drafts: Drafts,
-  edit plan: Plan,
-  at: Size,
-  awaiting_words: Audience,
-  context: Context,
-) {
-  proved require at < context.passages.size,
-    diagram.knows(context.possible),
-    are_known(diagram, drafts)
-  proved require are_parts_of(diagram, drafts, context.possible),
-    are_taken(plan.steps, diagram, context.possible)
-  proved require lookahead.has_all_awaiting_words(diagram, awaiting_words, context.passages[at..])
-  claim diagram.extends(old diagram) and are_known(diagram, drafts)
-  claim are_parts_of(diagram, drafts, context.possible)
-    and are_taken(plan.steps, diagram, context.possible)
-  claim every listener: [Int] {
-    if (old diagram).includes(context.possible, listener)
-        and is_on_track(old diagram, old drafts, old plan.steps, context.passages, at, listener) {
-      is_on_track(diagram, drafts, plan.steps, context.passages, at, listener)
-    }
-  }
+// Adds the steps that play the audience's drafts.
+fn Expansion.play(edit self, audience: Audience) {
+  proved require @diagram.knows(audience)
+  claim @has_played(old self, audience) and identical(@drafts, old @drafts)
 
-  ready = lookahead.ready(edit diagram, drafts, awaiting_words)
-  if ready is :nobody { return }
-
-  prove every listener: [Int] {
-    every own: List<Piece> {
-      if is_only_in(old diagram, drafts, own, listener) and diagram.includes(ready, listener) {
-        still_to_play(own, context.passages[at..], listener)
-          == clips_of(own) + still_to_play([], context.passages[at..], listener)
-      }
-    }
-  } by {
-    lookahead.need_not_wait(own, context.passages[at..], listener)
-  }
-
-  plan.add_batch(steps_at_cut(edit diagram, drafts, ready, context))
-  drafts = advance(edit diagram, drafts, ready, Passage { ..context.passages[at], content: :cut })
+  @plan.add_batch(steps_at_cut(edit @diagram, @drafts, audience, @context))
 }
 
-// Brings `audience` to the passage at `at`, and plays their drafts if it's a cut.
-fn read_passage(
-  edit diagram: Diagram,
-  edit drafts: Drafts,
-  edit plan: Plan,
-  at: Size,
-  audience: Audience,
-  context: Context,
-) {
-  proved require at < context.passages.size,
-    diagram.knows(context.possible),
-    are_known(diagram, drafts)
-  proved require are_parts_of(diagram, drafts, context.possible),
-    are_taken(plan.steps, diagram, context.possible)
-  proved require diagram.knows(audience),
-    every listener: [Int] {
-      diagram.includes(audience, listener) == context.passages[at].when.is_met(listener)
-    }
-
-  claim diagram.extends(old diagram) and are_known(diagram, drafts)
-  claim are_parts_of(diagram, drafts, context.possible)
-    and are_taken(plan.steps, diagram, context.possible)
-  claim every listener: [Int] {
-    if (old diagram).includes(context.possible, listener)
-        and is_on_track(old diagram, old drafts, old plan.steps, context.passages, at, listener) {
-      is_on_track(diagram, drafts, plan.steps, context.passages, at + 1, listener)
-    }
-  }
-
-  passage = context.passages[at]
-  if passage.content is :cut {
-    plan.add_batch(steps_at_cut(edit diagram, drafts, audience, context))
-  }
-
-  drafts = advance(edit diagram, drafts, audience, passage)
-}
-
-// This takes a proof's list, which may be too long to be a key.
-spec fn has_draft(diagram: Diagram, drafts: Drafts, draft: [Piece], listener: [Int]) -> Bool {
-  any key: List<Piece> { key == draft and is_only_in(diagram, drafts, key, listener) }
-}
-
-// Returns the drafts as they are once `audience` has come to the passage.
+// Returns the drafts as they are once the audience has read the content.
 fn advance(
   edit diagram: Diagram,
   take drafts: Drafts,
   audience: Audience,
-  passage: Passage,
+  content: Content,
 ) -> Drafts {
   proved require are_known(diagram, drafts), diagram.knows(audience)
-  claim diagram.extends(old diagram) and are_known(diagram, result)
-  claim every whole: Audience {
-    if (old diagram).knows(whole) and are_parts_of(old diagram, old drafts, whole) {
-      are_parts_of(diagram, result, whole)
-    }
-  }
-
+  claim is_regrouping(old diagram, old drafts, diagram, result)
   claim every listener: [Int] {
-    every draft: List<Piece> {
-      if is_only_in(old diagram, old drafts, draft, listener) {
-        if (old diagram).includes(audience, listener) {
-          has_draft(diagram, result, after_reading(draft, passage), listener)
-        } else {
-          is_only_in(diagram, result, draft, listener)
-        }
+    every own: List<Piece> {
+      if is_only_in(old diagram, old drafts, own, listener) {
+        has_advanced(diagram, result, own, audience, content, listener)
       }
     }
   }
 
   var next = Drafts()
   for at, (draft, group) in drafts.into_list() {
-    invariant diagram.extends(old diagram) and are_known(diagram, next)
-
-    // Sorting the listeners again brings in nobody new, and leaves no group empty.
-    invariant every whole: Audience {
-      if (old diagram).knows(whole) and are_parts_of(old diagram, old drafts, whole) {
-        are_parts_of(diagram, next, whole)
-      }
-    }
-
+    invariant is_regrouping(old diagram, old drafts, diagram, next)
     invariant every listener: [Int] {
       every own: List<Piece> {
         if is_only_in(old diagram, old drafts, own, listener) {
-          if not ((old drafts).position(own) is some(i) and i < at) {
-            is_in_none(diagram, next, listener)
-          } else if (old diagram).includes(audience, listener) {
-            has_draft(diagram, next, after_reading(own, passage), listener)
+          if (old drafts).position(own) is some(i) and i < at {
+            has_advanced(diagram, next, own, audience, content, listener)
           } else {
-            is_only_in(diagram, next, own, listener)
+            is_in_none(diagram, next, listener)
           }
         }
       }
@@ -244,55 +156,49 @@ fn advance(
       }
     }
 
-    advance_group(edit diagram, edit next, draft, group, audience, passage)
+    advance_group(edit diagram, edit next, draft, group, audience, content)
   }
 
   next
 }
 
-// Puts the group among `next`, with a new draft for those of it who are in `audience`.
+// Puts the group among `next`, with a new draft for those of it who are in the audience.
 fn advance_group(
   edit diagram: Diagram,
   edit next: Drafts,
   take draft: List<Piece>,
   group: Audience,
   audience: Audience,
-  passage: Passage,
+  content: Content,
 ) {
   proved require are_known(diagram, next), diagram.knows(group), diagram.knows(audience)
-  claim diagram.extends(old diagram) and are_known(diagram, next)
-  claim every whole: Audience {
-    if (old diagram).knows(whole)
-        and are_parts_of(old diagram, old next, whole)
-        and (old diagram).is_within(group, whole) {
-      are_parts_of(diagram, next, whole)
-    }
-  }
-
+  claim adds_only(old diagram, old next, diagram, next, group)
   claim every listener: [Int] {
-    if not (old diagram).includes(group, listener) {
-      every key: List<Piece> {
-        is_in(diagram, next, key, listener) == is_in(old diagram, old next, key, listener)
-      }
-    } else if is_in_none(old diagram, old next, listener) {
-      if (old diagram).includes(audience, listener) {
-        has_draft(diagram, next, after_reading(old draft, passage), listener)
-      } else {
-        is_only_in(diagram, next, old draft, listener)
-      }
+    if (old diagram).includes(group, listener) and is_in_none(old diagram, old next, listener) {
+      has_advanced(diagram, next, old draft, audience, content, listener)
     }
   }
 
   reached = diagram.both(group, audience)
   if reached is :nobody { return add(edit diagram, edit next, draft, group) }
-  add(edit diagram, edit next, draft_after(draft, passage), reached)
+
+  after = draft_after(draft, content)
+  spec kept = after
+  add(edit diagram, edit next, after, reached)
   add(edit diagram, edit next, draft, diagram.without(group, audience))
+
+  // Naming the new draft keeps the proof quick.
+  prove every listener: [Int] {
+    if diagram.includes(reached, listener) and is_in_none(old diagram, old next, listener) {
+      is_only_in(diagram, next, kept, listener)
+    }
+  }
 }
 
-fn draft_after(draft: [Piece], passage: Passage) -> List<Piece> {
-  claim result == after_reading(draft, passage)
+fn draft_after(draft: [Piece], content: Content) -> List<Piece> {
+  claim result == after_reading(draft, content)
 
-  :say(pieces) = passage.content else return []
+  :say(pieces) = content else return []
   var longer = copy draft
   drafting.extend(edit longer, pieces)
   longer

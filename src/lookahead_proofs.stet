@@ -8,7 +8,7 @@ pub spec fn still_to_play(draft: [Piece], passages: [Passage], listener: [Int]) 
 
   first = passages.first() else return clips_of(draft)
   if not first.when.is_met(listener) { return still_to_play(draft, passages[1..], listener) }
-  rest = still_to_play(after_reading(draft, first), passages[1..], listener)
+  rest = still_to_play(after_reading(draft, first.content), passages[1..], listener)
   if first.content is :cut { clips_of(draft) + rest } else { rest }
 }
 

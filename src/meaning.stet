@@ -3,7 +3,7 @@
 //
 // A listener's draft is the pieces that they've come to since their last cut.
 
-import ./markup { Passage }
+import ./markup { Content, Passage }
 import ./phrase { Piece }
 import ./recordings { Recordings }
 import ./sounds { Sound, sounds_of }
@@ -30,11 +30,11 @@ pub spec fn until_last_cut(passages: [Passage], listener: [Int]) -> [Clip] {
 pub spec fn since_last_cut(passages: [Passage], listener: [Int]) -> [Piece] {
   last = passages.last() else return []
   draft = since_last_cut(passages[..passages.size - 1], listener)
-  if last.when.is_met(listener) { after_reading(draft, last) } else { draft }
+  if last.when.is_met(listener) { after_reading(draft, last.content) } else { draft }
 }
 
-pub spec fn after_reading(draft: [Piece], passage: Passage) -> [Piece] {
-  if passage.content is :say(pieces) { followed_by(draft, pieces) } else { [] }
+pub spec fn after_reading(draft: [Piece], content: Content) -> [Piece] {
+  if content is :say(pieces) { followed_by(draft, pieces) } else { [] }
 }
 
 // A space counts only after something that isn't one, and an accent joins the letter it touches.
