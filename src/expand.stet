@@ -10,7 +10,7 @@ part expand_proofs
 import ./audiences { Audience, Diagram }
 import ./describe { Context }
 import ./drafting { Drafts }
-import ./groups { add, are_known, are_parts_of, is_in, is_in_none, is_only_in }
+import ./groups { add, are_known, are_parts_of, is_in, is_in_none, is_only_in, is_regrouping }
 import ./lookahead { still_to_play }
 import ./markup { Content, Passage }
 import ./meaning { after_reading, clips_of, scripted }

@@ -61,15 +61,6 @@ spec fn has_advanced(
   }
 }
 
-// Sorting the listeners again has brought in nobody new, and left no group empty.
-spec fn is_regrouping(before: Diagram, earlier: Drafts, diagram: Diagram, drafts: Drafts) -> Bool {
-  diagram.extends(before) and are_known(diagram, drafts) and every whole: Audience {
-    if before.knows(whole) and are_parts_of(before, earlier, whole) {
-      are_parts_of(diagram, drafts, whole)
-    }
-  }
-}
-
 // Nobody outside the group has been added or moved, and no draft has been left without listeners.
 spec fn adds_only(
   before: Diagram,

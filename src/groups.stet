@@ -44,6 +44,20 @@ pub spec fn are_parts_of<K: Key + Copy>(
   every _, group in groups { group is not :nobody and diagram.is_within(group, whole) }
 }
 
+// Sorting the listeners again has brought in nobody new, and left no group empty.
+pub spec fn is_regrouping<A: Key + Copy, B: Key + Copy>(
+  before: Diagram,
+  earlier: Groups<A>,
+  diagram: Diagram,
+  groups: Groups<B>,
+) -> Bool {
+  diagram.extends(before) and are_known(diagram, groups) and every whole: Audience {
+    if before.knows(whole) and are_parts_of(before, earlier, whole) {
+      are_parts_of(diagram, groups, whole)
+    }
+  }
+}
+
 // Puts the audience in the group for `key`.
 pub fn add<K: Key + Copy>(
   edit diagram: Diagram,

@@ -4,7 +4,9 @@ import ./audiences { Audience, Diagram }
 import ./conditions { Condition }
 import ./describe { Context }
 import ./drafting { Cue, Drafts, Part, clips, cues_in, scripted_part }
-import ./groups { Groups, add, are_known, are_parts_of, is_in, is_in_none, is_only_in }
+import ./groups {
+  Groups, add, are_known, are_parts_of, is_in, is_in_none, is_only_in, is_regrouping,
+}
 import ./meaning { Clip, clips_of }
 import ./phrase { Piece }
 
@@ -93,13 +95,7 @@ fn regroup(
   part: Part,
 ) -> Groups<List<Cue>> {
   proved require are_known(diagram, drafts), diagram.knows(audience)
-  claim diagram.extends(old diagram) and are_known(diagram, result)
-  claim every whole: Audience {
-    if (old diagram).knows(whole) and are_parts_of(old diagram, drafts, whole) {
-      are_parts_of(diagram, result, whole)
-    }
-  }
-
+  claim is_regrouping(old diagram, drafts, diagram, result)
   claim every listener: [Int] {
     every draft: List<Piece> {
       if is_only_in(old diagram, drafts, draft, listener) {
@@ -114,13 +110,7 @@ fn regroup(
 
   var sorted = Groups<List<Cue>>()
   for draft, group in drafts {
-    invariant diagram.extends(old diagram) and are_known(diagram, sorted)
-    invariant every whole: Audience {
-      if (old diagram).knows(whole) and are_parts_of(old diagram, drafts, whole) {
-        are_parts_of(diagram, sorted, whole)
-      }
-    }
-
+    invariant is_regrouping(old diagram, drafts, diagram, sorted)
     invariant every listener: [Int] {
       every own: List<Piece> {
         if is_only_in(old diagram, drafts, own, listener) {
@@ -134,8 +124,17 @@ fn regroup(
     }
 
     reached = diagram.both(group, audience)
-    if reached is not :nobody {
-      add(edit diagram, edit sorted, cues_in(draft, part), reached)
+    if reached is :nobody { continue }
+
+    cues = cues_in(draft, part)
+    spec kept = cues
+    add(edit diagram, edit sorted, cues, reached)
+
+    // Naming the group's cues keeps the proof quick.
+    prove every listener: [Int] {
+      if is_only_in(old diagram, drafts, draft, listener) and diagram.includes(reached, listener) {
+        is_only_in(diagram, sorted, kept, listener)
+      }
     }
   }
 
