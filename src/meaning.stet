@@ -3,6 +3,8 @@
 //
 // A listener's draft is the pieces that they've come to since their last cut.
 
+part meaning_proofs
+
 import ./markup { Content, Passage }
 import ./phrase { Piece }
 import ./recordings { Recordings }
@@ -85,47 +87,6 @@ pub spec fn is_joining(played: [Clip], clips: [Clip], existing: Recordings) -> B
     last == in_one_go(clips[start..])
       and (start == clips.size - 1 or is_recorded(last, existing))
       and is_joining(played[..played.size - 1], clips[..start], existing)
-  }
-}
-
-// Joining loses, adds and moves no sound.
-pub proof fn joining_sounds_the_same(played: [Clip], clips: [Clip], existing: Recordings) {
-  require is_joining(played, clips, existing)
-  claim in_one_go(played) == in_one_go(clips)
-
-  if played.size > 0 {
-    earlier = played[..played.size - 1]
-    prove every start in 0..clips.size {
-      if is_joining(earlier, clips[..start], existing) {
-        in_one_go(clips) == spaced(in_one_go(earlier), in_one_go(clips[start..]))
-      }
-    } by {
-      joining_sounds_the_same(earlier, clips[..start], existing)
-      in_two_goes(clips, start)
-    }
-  }
-}
-
-proof fn in_two_goes(clips: [Clip], at: Int) {
-  require 0 <= at <= clips.size
-  claim in_one_go(clips) == spaced(in_one_go(clips[..at]), in_one_go(clips[at..]))
-
-  if at < clips.size { in_two_goes(clips[..clips.size - 1], at) }
-}
-
-pub proof fn joining_needs_nothing_new(played: [Clip], clips: [Clip], existing: Recordings) {
-  require is_joining(played, clips, existing)
-  claim every clip in played { clips.has(clip) or is_recorded(clip, existing) }
-
-  if played.size > 0 {
-    earlier = played[..played.size - 1]
-    prove every start in 0..clips.size {
-      if is_joining(earlier, clips[..start], existing) {
-        every clip in earlier { clips.has(clip) or is_recorded(clip, existing) }
-      }
-    } by {
-      joining_needs_nothing_new(earlier, clips[..start], existing)
-    }
   }
 }
 
