@@ -3,10 +3,9 @@
 part program_proofs
 
 import ./conditions { Choice, Condition }
-import ./drafting { Cue }
 import ./expand
 import ./joining
-import ./meaning { Clip, is_joining, is_recorded }
+import ./meaning { Clip, in_one_go, is_joining, is_recorded, scripted }
 import ./phrase { Phrase, Seconds }
 import ./planning { PlannedStep }
 import ./recordings { RecordingList, Recordings, unspoiled }
@@ -29,24 +28,7 @@ pub spec fn actions_of(steps: [Step], listener: [Int]) -> [Action] {
   steps.filter(each => each.when.is_met(listener)).map(each => each.action)
 }
 
-// Doing the actions with these recordings plays just these clips.
-pub spec fn sound_like(actions: [Action], recordings: Recordings, clips: [Clip]) -> Bool {
-  actions.size == clips.size
-    and every at, action in actions { plays(action, recordings, clips[at]) }
-}
-
-spec fn plays(action: Action, recordings: Recordings, clip: Clip) -> Bool {
-  match action {
-    :play(name) => recordings.get(name) is some(said) and clip == said.sounds()
-    :pause(length) => clip == [:silence(length)]
-  }
-}
-
-// The clips that the actions play. One whose recording is missing plays an empty clip.
-pub spec fn played(actions: [Action], recordings: Recordings) -> [Clip] {
-  actions.map(action => clip_of(action, recordings))
-}
-
+// What an action plays. `compile` claims that no recording is missing.
 spec fn clip_of(action: Action, recordings: Recordings) -> Clip {
   match action {
     :play(name) => if recordings.get(name) is some(said) { said.sounds() } else { [] }
@@ -54,10 +36,21 @@ spec fn clip_of(action: Action, recordings: Recordings) -> Clip {
   }
 }
 
+pub spec fn Program.played_to(self, listener: [Int]) -> [Clip] {
+  actions_of(@steps, listener).map(action => clip_of(action, @recordings.needed))
+}
+
 // Some listener whom the script allows is played this recording.
 pub spec fn is_played(name: Text, steps: [Step], script: Script) -> Bool {
   any listener: [Int] {
     script.allows(listener) and actions_of(steps, listener).has(:play(name))
+  }
+}
+
+// Each recording that a step plays is among these.
+pub spec fn are_listed(steps: [Step], recordings: Recordings) -> Bool {
+  every step in steps {
+    if step.action is :play(name) { recordings.has(name) }
   }
 }
 
@@ -69,31 +62,26 @@ pub fn compile(
   span: Bool = false,
   retakes: Set<Text> = Set(),
 ) -> Program {
-  // Each listener whom the script allows is played what it says to them, and nothing else.
-  claim if succeeds and not span {
+  // Each listener whom the script allows is played what it says to them, and nothing else. With
+  // `span`, an existing recording may stand for a run of that.
+  claim if succeeds {
     every listener: [Int] {
       if script.allows(listener) {
-        sound_like(
-          actions_of(result.steps, listener),
-          result.recordings.needed,
-          meaning.scripted(script.passages, listener),
-        )
+        if span {
+          is_joining(
+            result.played_to(listener),
+            scripted(script.passages, listener),
+            result.recordings.existing,
+          )
+        } else {
+          result.played_to(listener) == scripted(script.passages, listener)
+        }
       }
     }
   }
 
-  // With `span` they're played the same, but an existing recording may stand for a run of it.
-  claim if succeeds and span {
-    every listener: [Int] {
-      if script.allows(listener) {
-        is_joining(
-          played(actions_of(result.steps, listener), result.recordings.needed),
-          meaning.scripted(script.passages, listener),
-          result.recordings.existing,
-        )
-      }
-    }
-  }
+  // Every name that's played is in the list.
+  claim if succeeds { are_listed(result.steps, result.recordings.needed) }
 
   // Nothing is listed that nobody is played.
   claim if succeeds {
@@ -131,24 +119,22 @@ pub fn compile(
   plan = expand.expand(script)
   var recordings = RecordingList.new(takes, retakes)
   planned = if span { joining.join(plan, script, recordings.existing) } else { take plan.steps }
-  prove every listener: [Int] {
-    if span and script.allows(listener) {
-      is_joining(
-        planning.heard(planned, listener),
-        meaning.scripted(script.passages, listener),
-        recordings.existing,
-      )
-    }
-  }
+  steps = give_recordings(planned, edit recordings)
+  compiled = Program { choices: script.choices, impossible: script.impossible, recordings, steps }
+  proof plays_its_plan(compiled, planned, script)
+  compiled
+}
 
-  prove every step in planned {
-    any listener: [Int] { script.allows(listener) and step.when.is_met(listener) }
-  }
+// Returns a step for each planned one, and adds their phrases to the list.
+fn give_recordings(planned: [PlannedStep], edit recordings: RecordingList) -> List<Step> {
+  proved require recordings.needed.is_empty()
+  claim carry_out(result, recordings.needed, planned)
+  claim identical(recordings.existing, old recordings.existing)
+  claim identical(recordings.spoiled, old recordings.spoiled)
 
   var steps = List<Step>()
   for at, step in planned {
-    invariant follow(steps, recordings.needed, planned[..at])
-    invariant every name, _ in recordings.needed { is_played(name, steps, script) }
+    invariant carry_out(steps, recordings.needed, planned[..at])
 
     action: Action = match step.cue {
       :say(said) => :play(recordings.add(said))
@@ -158,15 +144,7 @@ pub fn compile(
     steps.push(Step { when: step.when, action })
   }
 
-  prove every listener: [Int] {
-    sound_like(actions_of(steps, listener), recordings.needed, planning.heard(planned, listener))
-      and played(actions_of(steps, listener), recordings.needed)
-        == planning.heard(planned, listener)
-  } by {
-    followers_sound_alike(steps, recordings.needed, planned, listener)
-  }
-
-  Program { choices: script.choices, impossible: script.impossible, recordings, steps }
+  steps
 }
 
 // Each listener hears the same words, tones and pauses, whichever takes are spoiled.
@@ -179,16 +157,16 @@ pub proof fn retakes_change_no_sound(
 ) {
   require script.allows(listener)
   claim if compile(script, takes, span, retakes) returns compiled {
-    meaning.in_one_go(played(actions_of(compiled.steps, listener), compiled.recordings.needed))
-      == meaning.in_one_go(meaning.scripted(script.passages, listener))
+    in_one_go(compiled.played_to(listener)) == in_one_go(scripted(script.passages, listener))
   }
 
-  if compile(script, takes, span, retakes) returns compiled {
-    heard = played(actions_of(compiled.steps, listener), compiled.recordings.needed)
-    clips = meaning.scripted(script.passages, listener)
-    if span {
-      meaning.joining_sounds_the_same(heard, clips, compiled.recordings.existing)
-    }
+  if span and compile(script, takes, span, retakes) returns compiled {
+    clips = scripted(script.passages, listener)
+    meaning.joining_sounds_the_same(
+      compiled.played_to(listener),
+      clips,
+      compiled.recordings.existing,
+    )
   }
 }
 
@@ -203,26 +181,8 @@ pub proof fn span_costs_no_take(script: Script, takes: Recordings, retakes: Set<
 
   if compile(script, takes, true, retakes) returns spanned
       and compile(script, takes, false, retakes) returns plain {
-    existing = spanned.recordings.existing
-    prove every name, said in spanned.recordings.needed {
-      every listener: [Int] {
-        if script.allows(listener) and actions_of(spanned.steps, listener).has(:play(name)) {
-          is_recorded(said.sounds(), existing)
-            or is_recorded(said.sounds(), plain.recordings.needed)
-        }
-      }
-    } by {
-      heard = played(actions_of(spanned.steps, listener), spanned.recordings.needed)
-      clips = meaning.scripted(script.passages, listener)
-      meaning.joining_needs_nothing_new(heard, clips, existing)
-      has_each_phrase(actions_of(plain.steps, listener), plain.recordings.needed, clips, said)
-    }
-
-    prove every _, said in spanned.recordings.needed {
-      is_recorded(said.sounds(), existing) or is_recorded(said.sounds(), plain.recordings.needed)
-    }
-
-    leaves_no_more(spanned.recordings, plain.recordings, existing)
+    needs_no_more(spanned, plain, script)
+    leaves_no_more(spanned.recordings, plain.recordings, spanned.recordings.existing)
   }
 }
 
