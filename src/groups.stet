@@ -90,8 +90,10 @@ pub fn add<K: Key + Copy>(
 
   if audience is :nobody { return }
   prove diagram.includes(audience, diagram.member(audience))
-  edit group = groups.get_or_insert(key, :nobody)
-  group = diagram.either(group, audience)
+
+  // `get_or_insert` would copy a new key, and most are new.
+  earlier = groups.get(key) else Audience.nobody
+  groups.put(key, diagram.either(earlier, audience))
 }
 
 // Removes the audience from the groups, and returns its part of each.

@@ -119,22 +119,23 @@ pub fn compile(
   plan = expand.expand(script)
   var recordings = RecordingList.new(takes, retakes)
   planned = if span { joining.join(plan, script, recordings.existing) } else { take plan.steps }
+  spec kept = planned
   steps = give_recordings(planned, edit recordings)
   compiled = Program { choices: script.choices, impossible: script.impossible, recordings, steps }
-  proof plays_its_plan(compiled, planned, script)
+  proof plays_its_plan(compiled, kept, script)
   compiled
 }
 
 // Returns a step for each planned one, and adds their phrases to the list.
-fn give_recordings(planned: [PlannedStep], edit recordings: RecordingList) -> List<Step> {
+fn give_recordings(take planned: List<PlannedStep>, edit recordings: RecordingList) -> List<Step> {
   proved require recordings.needed.is_empty()
-  claim carry_out(result, recordings.needed, planned)
+  claim carry_out(result, recordings.needed, old planned)
   claim identical(recordings.existing, old recordings.existing)
   claim identical(recordings.spoiled, old recordings.spoiled)
 
   var steps = List<Step>()
-  for at, step in planned {
-    invariant carry_out(steps, recordings.needed, planned[..at])
+  for at, step in take planned {
+    invariant carry_out(steps, recordings.needed, (old planned)[..at])
 
     action: Action = match step.cue {
       :say(said) => :play(recordings.add(said))
