@@ -83,8 +83,6 @@ proof fn lists_each_phrase(program: Program, said: Phrase, listener: [Int]) {
   claim if program.played_to(listener).has(said.sounds()) {
     is_recorded(said.sounds(), program.recordings.needed)
   }
-
-  phrase.has_a_letter_at_each_end(said)
 }
 
 proof fn leaves_no_more(first: RecordingList, second: RecordingList, existing: Recordings) {
